@@ -8,6 +8,8 @@
 //     condition = "NEVER" | ("IF" | "UNLESS") [COLOR] ("BELLS RING" | "GUARDS WATCH")
 //
 // A color describes its whole group, and a condition governs its whole clause.
+part spelling
+
 import ./words { Activity, Color, Noun, Sense, Token, Verb }
 
 pub type Nouns = List<Noun> where it.size > 0
@@ -37,6 +39,15 @@ pub table Flaw  | reason: Str {
 
 // Returns the one reading of a sentence, or fails with the reason that it has none.
 pub fn read_order(tokens: [Token]) -> Order {
+  // The reading is written with exactly these tokens.
+  claim if succeeds { spell_order(result) == tokens }
+
+  // Any order that's written with these tokens is the result. So there's no second reading, and a
+  // sentence that has a reading is never called nonsense.
+  claim every other: Order {
+    if spell_order(other) == tokens { succeeds and result == other }
+  }
+
   (order, rest) = read_clauses(tokens)
   match rest {
     [] => order
@@ -47,9 +58,15 @@ pub fn read_order(tokens: [Token]) -> Order {
   }
 }
 
-// Each reader below takes its part from the front of the tokens, and returns it with the rest.
+// Each reader below takes its part from the front of the tokens, and returns it with the rest. Its
+// claims are those of `read_order`, for that part.
 
 fn read_clauses(tokens: [Token]) -> (Order, [Token]) {
+  claim if succeeds { tokens == spell_order(result.0) + result.1 }
+  claim every other: Order {
+    if spell_order(other) == tokens { succeeds and result.0 == other }
+  }
+
   (clause, rest) = read_clause(tokens)
   if rest is not [:comma, :and_word, ..] { return ([clause], rest) }
   (others, after) = read_clauses(rest[2..])
@@ -57,6 +74,14 @@ fn read_clauses(tokens: [Token]) -> (Order, [Token]) {
 }
 
 fn read_clause(tokens: [Token]) -> (Clause, [Token]) {
+  claim if succeeds { tokens == spell_clause(result.0) + result.1 }
+  claim every other: Clause {
+    if spell_clause(other).is_prefix_of(tokens)
+        and ends_clause(tokens[spell_clause(other).size..]) {
+      succeeds and result.0 == other
+    }
+  }
+
   if starts_condition(tokens) {
     (condition, rest) = read_condition(tokens)
     has_comma = rest is [:comma, ..]
@@ -78,6 +103,11 @@ fn read_clause(tokens: [Token]) -> (Clause, [Token]) {
 fn starts_condition(tokens: [Token]) -> Bool { tokens is [:never_word | :sense(_), ..] }
 
 fn read_condition(tokens: [Token]) -> (Condition, [Token]) {
+  claim if succeeds { tokens == spell_condition(result.0) + result.1 }
+  claim every other: Condition {
+    if spell_condition(other).is_prefix_of(tokens) { succeeds and result.0 == other }
+  }
+
   [:sense(sense), ..] = tokens else {
     if tokens is [:never_word, ..] { return (:at_no_time, tokens[1..]) }
     fail flaw_at(tokens)
@@ -91,6 +121,14 @@ fn read_condition(tokens: [Token]) -> (Condition, [Token]) {
 }
 
 fn read_commands(tokens: [Token]) -> (Commands, [Token]) {
+  claim if succeeds { tokens == spell_commands(result.0) + result.1 }
+  claim every other: Commands {
+    if spell_commands(other).is_prefix_of(tokens)
+        and ends_commands(tokens[spell_commands(other).size..]) {
+      succeeds and result.0 == other
+    }
+  }
+
   [:verb(verb), ..] = tokens else fail flaw_at(tokens, otherwise: :no_verb)
   (groups, rest) = read_groups(tokens[1..])
   command = Command { verb, groups }
@@ -100,6 +138,14 @@ fn read_commands(tokens: [Token]) -> (Commands, [Token]) {
 }
 
 fn read_groups(tokens: [Token]) -> (Groups, [Token]) {
+  claim if succeeds { tokens == spell_groups(result.0) + result.1 }
+  claim every other: Groups {
+    if spell_groups(other).is_prefix_of(tokens)
+        and ends_groups(tokens[spell_groups(other).size..]) {
+      succeeds and result.0 == other
+    }
+  }
+
   (color, past_color) = read_color(tokens)
   (nouns, rest) = read_nouns(past_color)
   group = Group { color, nouns }
@@ -113,6 +159,13 @@ fn read_color(tokens: [Token]) -> (Color?, [Token]) {
 }
 
 fn read_nouns(tokens: [Token]) -> (Nouns, [Token]) {
+  claim if succeeds { tokens == spell_nouns(result.0) + result.1 }
+  claim every other: Nouns {
+    if spell_nouns(other).is_prefix_of(tokens) and ends_nouns(tokens[spell_nouns(other).size..]) {
+      succeeds and result.0 == other
+    }
+  }
+
   [:noun(noun), ..] = tokens else fail flaw_at(tokens)
   rest = tokens[1..]
   if rest is not [:and_word, :noun(_), ..] { return ([noun], rest) }
