@@ -1,3 +1,4 @@
+import ./sentences { Marked, Sentence, sentences_of }
 import ./words { Token, word_named }
 
 // Returns the tokens of a sentence such as "OPEN RED DOORS, AND GATES".
@@ -8,4 +9,18 @@ pub fn tokens_of(sentence: Str) -> List<Token> {
   }
 
   tokens
+}
+
+// Returns the sentences of a line such as "OPEN DOORS. SHUT GATES".
+pub fn read_line(line: Str) -> List<Sentence> {
+  sentences_of(line.words().map(written => Marked {
+    word: word_named(written.trim_suffix(",").trim_suffix(".")) else panic("no word {written}"),
+    mark: if written.ends_with(",") {
+      :comma
+    } else if written.ends_with(".") {
+      :period
+    } else {
+      none
+    },
+  }))
 }

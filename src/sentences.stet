@@ -1,0 +1,53 @@
+// How the marks in a line's gaps cut it into sentences.
+import ./grammar { Flaw, Order }
+import ./words { Token }
+
+pub type Mark = comma | period
+
+// A word of a line, and the mark that's in the gap after it.
+pub data Marked { word: Token, mark: Mark? }
+
+pub type Reading = order(Order) | nonsense(Flaw)
+
+pub type Sentence { pub readonly tokens: List<Token>, pub readonly reading: Reading }
+  // A sentence has the one reading that the grammar gives it, and is nonsense only if there's none.
+  claim if @reading is :order(order) { grammar.spell_order(order) == @tokens }
+  claim every order: Order {
+    if grammar.spell_order(order) == @tokens { @reading is :order(found) and found == order }
+  }
+
+pub fn Sentence.new(tokens: [Token]) -> Sentence {
+  claim result.tokens == tokens
+
+  order = grammar.read_order(tokens) catch flaw {
+    return Sentence { tokens, reading: :nonsense(flaw) }
+  }
+
+  Sentence { tokens, reading: :order(order) }
+}
+
+// A period ends a sentence, and so does the end of the line.
+pub fn sentences_of(line: [Marked]) -> List<Sentence> {
+  // Every word and comma is read once, in its place.
+  claim result.flat_map(sentence => sentence.tokens) == line.flat_map(each => tokens_at(each))
+
+  var sentences = List<Sentence>(), tokens = List<Token>()
+  for at, marked in line {
+    invariant sentences.flat_map(sentence => sentence.tokens) + tokens
+      == line[..at].flat_map(each => tokens_at(each))
+
+    tokens.push(marked.word)
+    if marked.mark == :comma { tokens.push(:comma) }
+    if marked.mark == :period {
+      sentences.push(Sentence(tokens))
+      tokens.clear()
+    }
+  }
+
+  if not tokens.is_empty() { sentences.push(Sentence(tokens)) }
+  sentences
+}
+
+pub spec fn tokens_at(marked: Marked) -> [Token] {
+  if marked.mark == :comma { [marked.word, :comma] } else { [marked.word] }
+}
