@@ -1,17 +1,17 @@
 // Writes a reading with its groupings bracketed. A color reaches across its ( ), and a condition
 // across its [ ].
-import ./grammar { Clause, Command, Condition, Group, Order }
+import ./grammar { Clause, Command, Condition, Group }
+import ./sentences { Passage }
 import ./words { Color }
 
 // A stretch of a reading. It has a color if it's a group that the color describes.
 pub data Phrase { text: Text, color: Color? = none }
 
 // Returns one clause of an order, with whatever joins it to its neighbors or ends the sentence.
-pub fn bracket_clause(order: Order, at: Size) -> List<Phrase> {
-  clause = order[at]
-  opening = if at == 0 { "[" } else { "AND [" }
-  closing = if at == order.size - 1 { "]." } else { "]," }
-  [Phrase { text: opening }] + clause_phrases(clause) + [Phrase { text: closing }]
+pub fn bracket_passage(passage: Passage) -> List<Phrase> {
+  opening = if passage.is_first { "[" } else { "AND [" }
+  closing = if passage.is_last { "]." } else { "]," }
+  [Phrase { text: opening }] + clause_phrases(passage.clause) + [Phrase { text: closing }]
 }
 
 fn clause_phrases(clause: Clause) -> List<Phrase> {

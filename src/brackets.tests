@@ -1,14 +1,12 @@
-import ./grammar
+import ./grammar { Order }
 import ./helpers { tokens_of }
+import ./sentences { passages_of }
 
-fn bracketed(order: Order) -> Text {
-  var clauses = List<Text>()
-  for at in 0..order.size {
-    clauses.push(bracket_clause(order, at).map(each => each.text).join(""))
-  }
-
-  clauses.join(" ")
+fn phrases_of(order: Order) -> List<Phrase> {
+  passages_of(order).map(passage => bracket_passage(passage)).join([Phrase { text: " " }])
 }
+
+fn bracketed(order: Order) -> Text { phrases_of(order).map(phrase => phrase.text).join("") }
 
 fn shown(sentence: Str) -> Text { bracketed(grammar.read_order(tokens_of(sentence))) }
 
@@ -26,7 +24,7 @@ test "square brackets show how far a condition reaches" {
 }
 
 test "only the group that a color describes has that color" {
-  phrases = bracket_clause(grammar.read_order(tokens_of("OPEN RED DOORS, AND GATES")), 0)
+  phrases = phrases_of(grammar.read_order(tokens_of("OPEN RED DOORS, AND GATES")))
   expect phrases.filter(phrase => phrase.color is not none)
     == [Phrase { text: "(RED DOORS)", color: :red }]
 }

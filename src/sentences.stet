@@ -1,5 +1,5 @@
 // How the marks in a line's gaps cut it into sentences.
-import ./grammar { Flaw, Order }
+import ./grammar { Clause, Flaw, Order }
 import ./words { Token }
 
 pub type Mark = comma | period
@@ -46,6 +46,17 @@ pub fn sentences_of(line: [Marked]) -> List<Sentence> {
 
   if not tokens.is_empty() { sentences.push(Sentence(tokens)) }
   sentences
+}
+
+// A clause, and where it stands in its sentence.
+pub data Passage { clause: Clause, is_first: Bool, is_last: Bool }
+
+pub fn passages_of(order: Order) -> List<Passage> {
+  List.filled_by(order.size, at => Passage {
+    clause: order[at],
+    is_first: at == 0,
+    is_last: at == order.size - 1,
+  })
 }
 
 pub spec fn tokens_at(marked: Marked) -> [Token] {
