@@ -1,0 +1,120 @@
+// The parts of a room that never change, and how they're read from a floor plan.
+//
+// A plan has two characters for each square, as the screen does:
+//
+//     ##  wall        ~~  moat        >>  stairs       @   the apprentice      two spaces: floor
+//     o,  a blot that hatches into a comma             o.  one that hatches into a period
+//     __  a gap       _,  a gap with a comma in it     _.  one with a period
+//     dr  a red door, and likewise g for a gate, b for a bridge, m for a man on guard, h for a
+//         hound and e for a bell. The second letter is r for red or b for blue.
+//
+// Words are in capitals, padded with a space to fill their last square, with one gap between them.
+import ./sentences { Mark }
+import ./servants { Thing }
+import ./words { Color, Noun, Token, word_named }
+
+pub data Spot { column: Int, row: Int }
+
+pub type Tile = wall | moat | floor | stairs | gap | letters(Text) | thing(Thing)
+
+pub data Blot { at: Spot, mark: Mark }
+
+// A word on the floor. The last of a line has no gap after it.
+pub data Printed { word: Token, gap_after: Spot? }
+
+pub data Room {
+  tiles: List<List<Tile>>,
+  // In the order that the servants read them: from the top, and from the left.
+  lines: List<List<Printed>>,
+  entrance: Spot,
+  blots: List<Blot>,
+}
+
+pub type BadPlan = unknown_square(Text) | unknown_word(Text) | stray_gap(Spot) | not_one_entrance
+
+// All that's outside the plan is wall.
+pub fn Room.tile_at(self, spot: Spot) -> Tile {
+  row = @tiles.get(spot.row) else return :wall
+  row.get(spot.column) else :wall
+}
+
+pub fn Room.from_plan(plan: Str) -> Room {
+  var tiles = List<List<Tile>>(), lines = List<List<Printed>>()
+  var blots = List<Blot>(), entrances = List<Spot>()
+  for row, text in plan.lines() {
+    squares = text.bytes.chunks(2).map(pair => pair.utf8_lossy())
+    for column, square in squares {
+      at = Spot { column, row }
+      if square == "@ " { entrances.push(at) }
+      if mark_in(square) is some(mark) { blots.push(Blot { at, mark }) }
+    }
+
+    tiles.push(squares.map(square => tile_of(square)))
+    lines.append(lines_in(tiles[row], row))
+  }
+
+  [entrance] = entrances else fail BadPlan.not_one_entrance
+  Room { tiles, lines, entrance, blots }
+}
+
+table mark_in(square: Str) -> Mark? {
+  "o," or "_," => :comma
+  "o." or "_." => :period
+  else         => none
+}
+
+fn tile_of(square: Str) -> Tile {
+  match square {
+    "##" => :wall
+    "~~" => :moat
+    ">>" => :stairs
+    "  " | "@ " | "o," | "o." => :floor
+    "__" | "_," | "_." => :gap
+    _ if square.bytes is ['A'..='Z', 'A'..='Z' | ' '] => :letters(square)
+    else => :thing(thing_in(square) else fail BadPlan.unknown_square(square))
+  }
+}
+
+fn thing_in(square: Str) -> Thing? {
+  [first, second] = square.bytes else return none
+  Thing { noun: try noun_for(first), color: try color_for(second) }
+}
+
+table noun_for(letter: u8) -> Noun? {
+  'd'  => :doors
+  'g'  => :gates
+  'b'  => :bridges
+  'm'  => :guards
+  'h'  => :hounds
+  'e'  => :bells
+  else => none
+}
+
+table color_for(letter: u8) -> Color? {
+  'r'  => :red
+  'b'  => :blue
+  else => none
+}
+
+// Finds the lines of words in one row of tiles.
+fn lines_in(tiles: [Tile], row: Int) -> List<List<Printed>> {
+  var lines = List<List<Printed>>(), line = List<Printed>(), spelling = ""
+  for column, tile in tiles {
+    next = tiles.get(column + 1) else :wall
+    if tile is :gap and (line.is_empty() or next is not :letters(_)) {
+      fail BadPlan.stray_gap(Spot { column, row })
+    }
+
+    :letters(letters) = tile else continue
+    spelling.add(letters.trim())
+    if next is :letters(_) { continue }
+
+    word = word_named(spelling) else fail BadPlan.unknown_word(spelling)
+    spelling.clear()
+    gap_after: Spot? = if next is :gap { Spot { column: column + 1, row } } else { none }
+    line.push(Printed { word, gap_after })
+    if gap_after is none { lines.push(replace(edit line, [])) }
+  }
+
+  lines
+}
