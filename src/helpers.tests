@@ -1,3 +1,4 @@
+import ./game { Direction, Game, Outcome }
 import ./sentences { Marked, Sentence, sentences_of }
 import ./words { Token, word_named }
 
@@ -23,4 +24,21 @@ pub fn read_line(line: Str) -> List<Sentence> {
       none
     },
   }))
+}
+
+// Takes the steps that these keys stand for, and returns what came of the last.
+pub fn play(edit game: Game, keys: Str) -> Outcome? {
+  var outcome: Outcome? = none
+  for key in keys.chars { outcome = game.step(direction_for(key)) }
+  outcome
+}
+
+fn direction_for(key: Char) -> Direction {
+  match key {
+    'h' => :west
+    'j' => :south
+    'k' => :north
+    'l' => :east
+    else => panic("{key} isn't a direction")
+  }
 }

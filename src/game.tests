@@ -1,0 +1,81 @@
+import ./helpers { play }
+import ./servants { Thing }
+
+fn game_in(plan: Str) -> Game { Game(Room.from_plan(plan)) }
+
+fn outcome_of(plan: Str, keys: Str) -> Outcome? {
+  var game = game_in(plan)
+  play(edit game, keys)
+}
+
+const blue_door: Tile = :thing(Thing { noun: :doors, color: :blue })
+
+// The comma can be rolled down into the gap before AND, and on through it.
+const hall = """
+  ##############>>db@ ##
+  ##################o,##
+  OPEN__RED __GATES __AND __DOORS ##
+  ##################  ##
+  """
+
+test "walls, words, the moat and the plan's edge stop the apprentice" {
+  expect outcome_of("@ ##", each("h", "j", "k", "l")) == :barred(:wall)
+  expect outcome_of("@ ~~", "l") == :barred(:moat)
+  expect outcome_of("@ NEVER ", "l") == :barred(:letters("NE"))
+}
+
+test "a blot rolls over the floor, but is never lost" {
+  expect outcome_of("@ o,  ", "l") == :rolled(Blot { at: Spot { column: 2, row: 0 }, mark: :comma })
+  expect outcome_of("@ o,~~", "l") == :stuck(:moat)
+  expect outcome_of("@ o,>>", "l") == :stuck(:stairs)
+  expect outcome_of("@ o,db", "l") == :stuck(blue_door)
+  expect outcome_of("@ o,o.  ", "l") == :crowded
+}
+
+test "an order holds from when its mark is rolled in until it's rolled out" {
+  expect outcome_of(hall, "h") == :barred(blue_door)
+  expect outcome_of(hall, "jkh") == :walked
+  expect outcome_of(hall, "jjkkh") == :barred(blue_door)
+}
+
+test "the room is won on the stairs, and the apprentice then stays there" {
+  var game = game_in(hall)
+  _ = play(edit game, "jkh")
+  expect not game.is_won()
+  expect play(edit game, "hl") == :already_left and game.is_won()
+}
+
+test "a door is held open by whatever stands in it" {
+  var game = game_in("""
+    ##################@ ##
+    OPEN__RED __GATES _,AND __DOORS ##
+    ##################db##
+    ##################  ##
+    """)
+  for _ in 0..2 {
+    expect play(edit game, "j") is :rolled(_)
+    expect game.servants().let_pass(game.fixtures()[0].1)
+  }
+
+  expect play(edit game, "kj") == :barred(blue_door)
+}
+
+test "the apprentice can ring a bell, and step from it onto a bridge" {
+  orders = "LOWER __BRIDGES __IF__BELLS __RING\n"
+  expect outcome_of(orders + "@ erbr", "ll") == :walked
+  expect outcome_of(orders + "@ er  br", "lll") is :barred(_)
+  expect outcome_of(orders + "br@ o,er", "lhh") == :walked
+}
+
+test "undo retraces every move, and a restart too" (directions: List<Direction>) {
+  var game = game_in(hall), seen: List<Position> = [game.now]
+  for direction in directions {
+    if game.step(direction) is :walked | :rolled(_) { seen.push(game.now) }
+    expect seen.last() == game.now
+  }
+
+  game.restart()
+  expect game.now == seen[0]
+  if seen.last() != game.now { seen.push(game.now) }
+  for at, position in reverse seen { expect game.now == position and game.undo() == (at > 0) }
+}
