@@ -25,8 +25,34 @@ pub type Game {
   pub readonly now: Position,
   pub readonly past: List<Position>,
 }
+  claim is_sound(@room, start_of(@room)) and is_sound(@room, @now)
+  claim every earlier in @past { is_sound(@room, earlier) }
 
-pub fn Game.new(room: Room) -> Game { Game { room, now: start_of(room), past: [] } }
+  // Words never move, and nor do walls.
+  claim every method { identical(@room, old @room) }
+
+// What's true of a position after any moves at all.
+fn is_sound(room: Room, position: Position) -> Bool {
+  blots = position.blots
+  has_same_blots = blots.size == room.blots.size
+    and every i in 0..blots.size { blots[i].mark == room.blots[i].mark }
+  are_apart = every i in 0..blots.size {
+    blots[i].at != position.apprentice and every j in 0..i { blots[i].at != blots[j].at }
+  }
+
+  has_same_blots
+    and are_apart
+    and is_ground(room.tile_at(position.apprentice))
+    and blots.all(blot => is_ground(room.tile_at(blot.at)))
+}
+
+fn is_ground(tile: Tile) -> Bool { tile is not :wall | :moat | :letters(_) }
+
+pub fn Game.new(room: Room) -> Game {
+  require is_sound(room, start_of(room))
+
+  Game { room, now: start_of(room), past: [] }
+}
 
 fn start_of(room: Room) -> Position { Position { apprentice: room.entrance, blots: room.blots } }
 
@@ -71,6 +97,28 @@ pub fn Game.fixtures(self) -> List<(Spot, Fixture)> {
 
 // Walks one square, and rolls a blot that's there one square farther.
 pub fn Game.step(edit self, direction: Direction) -> Outcome {
+  // A step moves the apprentice one square and is remembered, or else it changes nothing.
+  claim if result is :walked | :rolled(_) {
+    @now.apprentice == next_to(old @now.apprentice, direction) and @past == old @past + [old @now]
+  } else {
+    identical(self, old self)
+  }
+
+  // Only a blot that's pushed moves, and it goes one square.
+  claim every i, blot in old @now.blots {
+    @now.blots[i].at
+      == if blot.at == @now.apprentice { next_to(blot.at, direction) } else { blot.at }
+  }
+
+  // Nothing gets into a door, a gate or a guard's place that the servants haven't cleared.
+  claim every spot: Spot {
+    if is_taken(@now, spot)
+        and not is_taken(old @now, spot)
+        and @room.tile_at(spot) is :thing(thing) {
+      thing.noun == :bells or (old self).servants().have_cleared(thing)
+    }
+  }
+
   if @is_won() { return :already_left }
   servants = @servants()
   ahead = next_to(@now.apprentice, direction)
@@ -91,6 +139,10 @@ pub fn Game.step(edit self, direction: Direction) -> Outcome {
   :rolled(@now.blots[index])
 }
 
+spec fn is_taken(position: Position, spot: Spot) -> Bool {
+  position.apprentice == spot or any blot in position.blots { blot.at == spot }
+}
+
 // Returns whether there's a way onto a square that nothing stands on.
 fn can_enter(tile: Tile, servants: Servants) -> Bool {
   match tile {
@@ -102,14 +154,24 @@ fn can_enter(tile: Tile, servants: Servants) -> Bool {
 
 // Takes back the last move. Returns false if there's none.
 pub fn Game.undo(edit self) -> Bool {
+  claim result == not (old @past).is_empty()
+  claim if result { old @past == @past + [@now] } else { identical(self, old self) }
+
   @now = @past.pop() else return false
   true
 }
 
 // Puts everything back where it started. This is a move too, so it can be taken back.
 pub fn Game.restart(edit self) {
+  claim @now.apprentice == @room.entrance and @now.blots == @room.blots
+  claim @past == if @now == old @now { old @past } else { old @past + [old @now] }
+
   start = start_of(@room)
   if @now != start { @move_to(start) }
 }
 
-fn Game.move_to(edit self, take next: Position) { @past.push(replace(edit @now, next)) }
+fn Game.move_to(edit self, take next: Position) {
+  proved require is_sound(@room, next)
+
+  @past.push(replace(edit @now, next))
+}
