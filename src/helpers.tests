@@ -1,4 +1,5 @@
 import ./game { Direction, Game, Outcome }
+import ./room { Blot, Room }
 import ./sentences { Marked, Sentence, sentences_of }
 import ./words { Token, word_named }
 
@@ -41,4 +42,30 @@ fn direction_for(key: Char) -> Direction {
     'l' => :east
     else => panic("{key} isn't a direction")
   }
+}
+
+// The keys that finish each room of the castle.
+pub const solutions: List<Text> = [
+  "llllllllkljjkllllllllljljjjllk",
+  "kklllljjllllllllklkhhhhjhkjjlllllllllllllllkkkl",
+  "klllllljjklllllllllkllljjjjjhhh",
+  "jhhhhhhhjkllllljjhhhhhhhhjhkhhhhkkkhhhhhhh",
+  "hhhhhhhhkhjjkhhhhhhhhhhhhhh",
+  "lllllllllllllllkljjhhhjjjhjjlllllllll",
+  "klllllllllljljhhhhkhjhhhhjjljjjlllllkhhhhhkklllllllllllllllllljjjllll",
+]
+
+// Returns every way of putting none, some or all of a room's blots in its gaps.
+pub fn arrangements_of(room: Room) -> List<List<Blot>> {
+  gaps = room.lines.flat_map(line => line.filter_map(printed => printed.gap_after))
+  var found: List<List<Blot>> = [[]]
+  for blot in room.blots {
+    for placed in copy found {
+      for at in gaps.filter(gap => placed.all(other => other.at != gap)) {
+        found.push(placed + [Blot { at, mark: blot.mark }])
+      }
+    }
+  }
+
+  found
 }

@@ -1,0 +1,146 @@
+// The castle's rooms. room.stet explains the floor plans, which are read when the program is built.
+import ./room { Room }
+
+pub data Chamber { name: Text, story: Text, hint: Text, room: Room }
+
+// In the order that they're visited. Each adds one idea to those before it.
+pub const chambers: List<Chamber> = [
+  gatehouse,
+  drawbridge,
+  scullery,
+  guardroom,
+  kennels,
+  belfry,
+  gallery,
+]
+
+fn plan(drawing: Str) -> Room {
+  Room.from_plan(drawing) catch e { panic("bad plan: {e}") }
+}
+
+const gatehouse = Chamber {
+  name: "The Gatehouse",
+  story: "You've brought the printer's proofs to a castle where the orders are written "
+    + "on the floor. Roll that blot into a gap, and see what the servants make of it.",
+  hint: "RED describes the gates as well as the doors. A comma before AND would stop it.",
+  room: plan("""
+    ##################################################
+    ##                                    ##        ##
+    ##  @           o,                    dr        ##
+    ##                                    ##        ##
+    ##  OPEN__RED __DOORS __AND __GATES   ####gr######
+    ##                                    ##    ##>>##
+    ##                                    db    gb  ##
+    ##################################################
+    """),
+}
+
+const drawbridge = Chamber {
+  name: "The Drawbridge",
+  story: "Two orders have run together, and the servants ignore nonsense. A blot with a "
+    + "tail hatches into a comma, but a round one hatches into a period.",
+  hint: "End the first order where it ought to end. Blots can be rolled upward too.",
+  room: plan("""
+    ##########################################################
+    ##                                        ~~~~##        ##
+    ##  LOWER __BRIDGES __DISMISS __GUARDS    ~~~~##    >>  ##
+    ##                                        ~~~~##        ##
+    ##        ##                o.            ~~~~####mb######
+    ##  @     ##                              brbr          ##
+    ##        ##                              ~~~~          ##
+    ##########################################################
+    """),
+}
+
+const scullery = Chamber {
+  name: "The Scullery",
+  story: "The cook wants her blue doors shut, and a later order overrules an earlier "
+    + "one. Not every sentence deserves to be fixed.",
+  hint: "A comma in the wrong place turns a whole sentence into nonsense.",
+  room: plan("""
+    ################################################
+    ####OPEN__DOORS __AND __GATES ##################
+    ##                                ##          ##
+    ##    @           o,              dr    ##    ##
+    ##                                ##    ##    ##
+    ##      SHUT__BLUE__DOORS         ########gb####
+    ##                                ##    ##    ##
+    ##                                ##>>  db    ##
+    ################################################
+    """),
+}
+
+const guardroom = Chamber {
+  name: "The Guardroom",
+  story: "The captain has put his period on the wrong side of NEVER. Push a mark out of "
+    + "its gap, and it curls up into a blot again.",
+  hint: "NEVER has to belong to somebody. Let it be the hounds.",
+  room: plan("""
+    ################################################################
+    ##    ##                                              ##      ##
+    ##>>  mr                                      @       hb      ##
+    ##    ##                                              ##  hr  ##
+    ########DISMISS __GUARDS__NEVER _.DISMISS __HOUNDS##############
+    ########                                              ##      ##
+    ########                                              hr      ##
+    ########                                              ##  hb  ##
+    ################################################################
+    """),
+}
+
+const kennels = Chamber {
+  name: "The Kennels",
+  story: "The kennel master began so well, and then he went on. If only he had known "
+    + "where to stop.",
+  hint: "A period can cut off the tail of a sentence, and leave it as nonsense.",
+  room: plan("""
+    ################################################################
+    ##########################OPEN__GATES ##########################
+    ##      ##    ##                                        ##    ##
+    ##  >>  gr    hb                  o.              @     gb  hr##
+    ##      ##    ##                                        ##    ##
+    ################DISMISS __HOUNDS__AND __SHUT__RED __GATES ######
+    ################                                        ##    ##
+    ################                                        gr  hb##
+    ################################################################
+    """),
+}
+
+const belfry = Chamber {
+  name: "The Belfry",
+  story: "A bell rings while you or a blot stands on it. One of these two commands will "
+    + "have to wait for the bell, and you choose which.",
+  hint: "You can step from the bell to the bridge, but not from the bell to the guard.",
+  room: plan("""
+    ################################################################
+    ##                                                            ##
+    ##    @                   o.                                  ##
+    ##                                                            ##
+    ##  LOWER __BRIDGES __IF__BELLS __RING__DISMISS __GUARDS      ##
+    ##                                                            ##
+    ##                            er                              ##
+    ##~~~~~~~~~~~~~~~~~~~~~~~~~~~~bb~~~~~~~~~~~~~~~~~~~~~~~~~~~~~~##
+    ##~~~~~~~~~~~~~~~~~~~~~~~~              mr      >>##~~~~~~~~~~##
+    ################################################################
+    """),
+}
+
+const gallery = Chamber {
+  name: "The Long Gallery",
+  story: "The doors are waiting for the bell, and the bell is behind the doors. The "
+    + "household has been stuck like this since Tuesday.",
+  hint: "A condition doesn't reach back past a comma and an AND. Then ring with a blot.",
+  room: plan("""
+    ##############################################################
+    ##                                                          ##
+    ##  @                   o,                                  ##
+    ##                                                          ##
+    ##  OPEN__DOORS __AND __LOWER __BRIDGES __IF__BELLS __RING  ##
+    ##                                                          ##
+    ##########db##############################~~~~br~~~~~~~~~~~~##
+    ##                        ################~~~~br~~~~~~~~~~~~##
+    ##      ##    o,      eb  ################~~          >>  ~~##
+    ##                        ################~~~~~~~~~~~~~~~~~~##
+    ##############################################################
+    """),
+}

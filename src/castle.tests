@@ -1,0 +1,60 @@
+import ./game { Direction, Game }
+import ./helpers { arrangements_of, play, solutions }
+import ./room { Blot, Spot }
+import ./servants { clears }
+
+// Searches for a way to the stairs that rolls no blot.
+fn can_walk_out(edit game: Game, edit seen: Set<Spot>) -> Bool {
+  if game.is_won() { return true }
+  seen.add(game.now.apprentice)
+  for direction in Direction.all {
+    outcome = game.step(direction)
+    if outcome is :walked
+        and not seen.has(game.now.apprentice)
+        and can_walk_out(edit game, edit seen) {
+      return true
+    }
+
+    if outcome is :walked | :rolled(_) { _ = game.undo() }
+  }
+
+  false
+}
+
+fn is_open(room: Room) -> Bool {
+  var game = Game(room), seen = Set<Spot>()
+  can_walk_out(edit game, edit seen)
+}
+
+test "every room can be finished" {
+  at = each(0..chambers.size)
+  var game = Game(chambers[at].room)
+  expect play(edit game, solutions[at]) == :walked and game.is_won()
+}
+
+test "no room can be finished without rolling a blot" {
+  expect not is_open(chambers[each(0..chambers.size)].room)
+}
+
+// Returns the ways of marking a room's gaps that open a way to its stairs.
+fn answers_to(room: Room) -> List<List<Blot>> {
+  arrangements_of(room).filter(blots => is_open(Room { ..room, blots }))
+}
+
+test "in these rooms, just one gap will do" {
+  expect answers_to(each(gatehouse, drawbridge, guardroom, kennels, belfry).room).size == 1
+}
+
+test "no arrangement asks the servants for something that can't be done" {
+  room = chambers[each(0..chambers.size)].room
+  for blots in arrangements_of(room) {
+    for verdict in Game(Room { ..room, blots }).servants().verdicts {
+      :obeyed(passage) | :waiting(passage) = verdict else continue
+      for command in passage.clause.commands {
+        expect command.groups.all(
+          group => group.nouns.all(noun => clears(command.verb, noun) is not none)
+        )
+      }
+    }
+  }
+}
