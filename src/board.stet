@@ -1,0 +1,117 @@
+// Draws a room. Each square is two columns wide, so that it looks about square.
+import extra/tui { Frame, Run, Style }
+import ./game { Game }
+import ./room { Spot, Tile }
+import ./sentences { Mark }
+import ./servants { Fixture, Servants, Thing }
+import ./words { Color, Noun }
+
+const floor: tui.Color = :numbered(234)
+const paper: tui.Color = :numbered(187)
+const gold: tui.Color = :numbered(220)
+const black: tui.Color = :numbered(16)
+
+const apprentice = Run {
+  text: "@ ",
+  style: Style { color: :numbered(231), background: floor, bold: true },
+}
+
+const stairs = Run { text: "▄█", style: Style { color: :numbered(83), background: floor } }
+
+pub table paint(color: Color) -> tui.Color {
+  :red  => :numbered(203)
+  :blue => :numbered(39)
+}
+
+table symbol(noun: Noun) -> Str {
+  :doors   => "Π"
+  :gates   => "#"
+  :bridges => "="
+  :guards  => "♜"
+  :hounds  => "♞"
+  :bells   => "Ω"
+}
+
+// Draws as much of the room as fits, keeping the apprentice in sight.
+pub fn draw(edit frame: Frame, game: Game) {
+  servants = game.servants()
+  tiles = game.room.tiles
+  left = origin(frame.columns, 2 * tiles[0].size, 2 * game.now.apprentice.column)
+  top = origin(frame.rows, tiles.size, game.now.apprentice.row)
+  for row, line in tiles {
+    for column, tile in line {
+      run = square(game, servants, Spot { column, row }, tile)
+      frame.put(left + 2 * column, top + row, run.text, run.style)
+    }
+  }
+}
+
+// Returns where a room's edge goes in a window. It's centered if it fits, and otherwise scrolled to
+// put `focus` near the middle.
+fn origin(window: Int, length: Int, focus: Int) -> Int {
+  if length <= window { return (window - length) / 2 }
+  -(focus - (window - 1) / 2).clamp(0, length - window)
+}
+
+fn square(game: Game, servants: Servants, spot: Spot, tile: Tile) -> Run {
+  if game.now.apprentice == spot { return standing_on(tile, apprentice) }
+  mark = game.mark_at(spot) else return bare(tile, servants)
+  if tile is :gap { hatched(mark) } else { standing_on(tile, blot(mark)) }
+}
+
+fn bare(tile: Tile, servants: Servants) -> Run {
+  match tile {
+    :wall => Run { text: "▒▒", style: Style { color: :numbered(243), background: :numbered(238) } }
+    :moat => Run { text: "~~", style: Style { color: :numbered(30), background: :numbered(23) } }
+    :floor => Run { text: "· ", style: Style { color: :numbered(238), background: floor } }
+    :stairs => stairs
+    :gap => Run { text: "__", style: Style { color: gold, background: floor } }
+    :letters(letters) => Run { text: letters, style: Style { color: black, background: paper } }
+    :thing(thing) => fixture(thing, servants.let_pass(Fixture { thing, is_occupied: false }))
+  }
+}
+
+// The color's initial and the reversed square say it all again, for a screen with no colors.
+fn fixture(thing: Thing, lets_pass: Bool) -> Run {
+  Run {
+    text: "{symbol(thing.noun)}{thing.color.name.first_bytes(1)}",
+    style: Style { color: paint(thing.color), background: floor, reverse: not lets_pass },
+  }
+}
+
+fn blot(mark: Mark) -> Run {
+  text = if mark is :comma { "●~" } else { "● " }
+  Run { text, style: Style { color: :numbered(177), background: floor, bold: true } }
+}
+
+fn hatched(mark: Mark) -> Run {
+  text = if mark is :comma { ", " } else { ". " }
+  Run { text, style: Style { color: gold, background: black, bold: true, reverse: true } }
+}
+
+// Whatever hides a bell or a doorway takes on its color.
+fn standing_on(tile: Tile, run: Run) -> Run {
+  :thing(thing) = tile else return run
+  Run { ..run, style: Style { ..run.style, color: paint(thing.color), underline: true } }
+}
+
+// Names each symbol that's in this room.
+pub fn legend(game: Game) -> List<Run> {
+  var runs = List<Run>()
+  for mark in Mark.all {
+    if game.now.blots.any(each => each.mark == mark) { runs += entry(blot(mark).text, mark.name) }
+  }
+
+  fixtures = game.fixtures()
+  for noun in Noun.all {
+    if fixtures.any(((_, each)) => each.thing.noun == noun) {
+      runs += entry(symbol(noun), noun.singular)
+    }
+  }
+
+  runs + entry(stairs.text, "stairs")
+}
+
+fn entry(sign: Str, name: Str) -> List<Run> {
+  [Run { text: sign.trim() }, Run { text: " {name}  ", style: Style { dim: true } }]
+}

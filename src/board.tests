@@ -1,0 +1,46 @@
+import ./helpers { play }
+import ./room { Room }
+
+fn drawn(game: Game, size: (Int, Int)) -> Frame {
+  var frame = Frame.new(size)
+  draw(edit frame, game)
+  frame
+}
+
+const cell = """
+  ####@ ########
+  ##  o,o.~~>>##
+  OPEN__DOORS db
+  ####  hrmbgrbb
+  """
+
+test "a blot hatches in a gap, and curls up outside it" {
+  var game = Game(Room.from_plan(cell))
+  expect drawn(game, (14, 4)).text().lines()
+    == ["▒▒▒▒@ ▒▒▒▒▒▒▒▒", "▒▒· ●~● ~~▄█▒▒", "OPEN__DOORS Πb", "▒▒▒▒· ♞r♜b#r=b"]
+  _ = play(edit game, "j")
+  expect drawn(game, (14, 4)).text().contains("OPEN, DOORS")
+  _ = play(edit game, "j")
+  expect drawn(game, (14, 4)).text().contains("OPEN@ DOORS Πb\n▒▒▒▒●~")
+}
+
+fn is_door_solid(game: Game) -> Bool {
+  drawn(game, (14, 4)).runs()[2].any(run => run.text == "Πb" and run.style.reverse)
+}
+
+test "a door is drawn solid only while it bars the way" {
+  var game = Game(Room.from_plan(cell))
+  expect not is_door_solid(game)
+  _ = play(edit game, "j")
+  expect is_door_solid(game)
+}
+
+test "the apprentice is in sight in any window" {
+  game = Game(Room.from_plan(each(cell, "@ ######\n########", "########\n########\n######@ ")))
+  expect drawn(game, (each(1..16), each(1..6))).text().contains("@")
+}
+
+test "the legend names only what's in the room" {
+  expect legend(Game(Room.from_plan("@ o.erdb>>"))).map(run => run.text).join("")
+    == "● period  Π door  Ω bell  ▄█ stairs  "
+}
