@@ -12,6 +12,12 @@ pub const chambers: List<Chamber> = [
   kennels,
   belfry,
   gallery,
+  watchtower,
+  portcullis,
+  armory,
+  postern,
+  buttery,
+  print_shop,
 ]
 
 fn plan(drawing: Str) -> Room {
@@ -142,5 +148,126 @@ const gallery = Chamber {
     ##      ##    o,      eb  ################~~          >>  ~~##
     ##                        ################~~~~~~~~~~~~~~~~~~##
     ##############################################################
+    """),
+}
+
+const watchtower = Chamber {
+  name: "The Watchtower",
+  story: "Nobody can reach the lookout on his island, except in writing. One guard at "
+    + "his post is enough to count as watching.",
+  hint: "Free the gates from the condition, fetch the comma, and send the lookout home.",
+  room: plan("""
+    ######################################################################
+    ##                                        ##          ##~~~~######~~##
+    ##  DISMISS __RED __HOUNDS__AND __GUARDS  ##          ##~~~~##mb##~~##
+    ##                                        gb    o,    ##~~~~######~~##
+    ##                                        ##          ##~~~~~~~~~~~~##
+    ##  @           o.                        ################~~~~      ##
+    ##                                                        ~~~~  >>  ##
+    ##OPEN__GATES __UNLESS__GUARDS__WATCH __LOWER __BRIDGES   ~~~~##gr####
+    ##                                                        brbr      ##
+    ##                                                        ~~~~      ##
+    ######################################################################
+    """),
+}
+
+const portcullis = Chamber {
+  name: "The Portcullis",
+  story: "Raising a gate opens it, and raising a bridge does quite the opposite. There's "
+    + "no spare ink here, but not every comma is earning its keep.",
+  hint: "Without its comma, the second order raises only the red bridges.",
+  room: plan("""
+    ##############################################################
+    ######LOWER __BRIDGES ########################################
+    ##                                          ##  ~~~~~~      ##
+    ##                                          gr  ~~~~~~  >>  ##
+    ######RAISE __RED __GATES _,AND __BRIDGES ####  ~~~~~~      ##
+    ##                                          ##  ~~~~~~##hb####
+    ##                                          ##  bbbbbb      ##
+    ##  @                                       ##  ~~~~~~##mb####
+    ##  DISMISS __RED __GUARDS__AND __HOUNDS    ##  ~~~~~~      ##
+    ##                                          ##  brbrbr      ##
+    ##############################################################
+    """),
+}
+
+const armory = Chamber {
+  name: "The Armory",
+  story: "Three faulty orders, and only two blots. Work out your way to the stairs "
+    + "before you spend them.",
+  hint: "You can do without the bridges and the blue gates. Go in by the blue door.",
+  room: plan("""
+    ############################################################################
+    ##                                              ~~~~    ##      ##        ##
+    ##  OPEN__RED __DOORS __AND __GATES             brbr    gb      hr        ##
+    ##                                              ~~~~    ##      ########  ##
+    ##                o,                            ############hb####        ##
+    ##                                              ##      ##      ##    >>  ##
+    ##  DISMISS __BLUE__GUARDS__AND __HOUNDS        dr      gb      mr        ##
+    ##                                              ############gr########db####
+    ##  @                     o.                    ##      ##      ~~~~      ##
+    ##                                              db      hr      bbbb      ##
+    ##LOWER __BRIDGES __NEVER __OPEN__BLUE__DOORS   ##      ##      ~~~~      ##
+    ############################################################################
+    """),
+}
+
+const postern = Chamber {
+  name: "The Postern",
+  story: "You'll need this comma twice. The servants may be literal, but they have never "
+    + "yet shut a gate on anyone, or on any blot.",
+  hint: "When the comma has opened the gates, keep pushing.",
+  room: plan("""
+    ######################################################
+    ##                                            ########
+    ##  @       o,                                ########
+    ##                                            ########
+    ####OPEN__RED __DOORS __AND __GATES ######gb##########
+    ######################gb################      ##    ##
+    ##                                            ##>>  ##
+    ##                                            ##    ##
+    ##                                            ####hb##
+    ##  DISMISS __RED __GUARDS__AND __HOUNDS            ##
+    ##                                            ########
+    ######################################################
+    """),
+}
+
+const buttery = Chamber {
+  name: "The Buttery",
+  story: "Doors or bridges, says the butler, and never both. A comma is no use to his "
+    + "sentence, but ink is good for more than writing.",
+  hint: "Open the door and leave the spare blot in the doorway. Then move the period.",
+  room: plan("""
+    ##############################################################
+    ##                                        ##      ~~~~      ##
+    ##  @       o.                            ##      brbr  >>  ##
+    ##                                        ##      ~~~~      ##
+    ##  OPEN__DOORS __NEVER __LOWER __BRIDGES ##      ~~~~########
+    ##                                        ##      ~~~~########
+    ##                            o,          db      ~~~~########
+    ##                                        ##      ~~~~########
+    ##############################################################
+    """),
+}
+
+const print_shop = Chamber {
+  name: "The Print Shop",
+  story: "The last room, and the steward's masterpiece. Four things need doing and you "
+    + "have three blots, so one of them will have to work twice.",
+  hint: "Ring the bell with a comma, which frees the other. The period is for the gates.",
+  room: plan("""
+    ############################################################################
+    ##DISMISS __RED __GUARDS__AND __HOUNDS####            ########~~~~######~~##
+    ##                                      ##  o.    eb  ########~~~~##mb##~~##
+    ##                            o,        db            ########~~~~######~~##
+    ##                                      ##            ########~~~~~~~~~~~~##
+    ##                                      ######################~~    >>    ##
+    ##OPEN__DOORS __AND __LOWER __BRIDGES __IF__BELLS __RING####~~~~####gr######
+    ##                                                          ~~~~##        ##
+    ##  @     o,                                                ~~~~######hb####
+    ##                                                          brbr          ##
+    ##SUMMON__HOUNDS__UNLESS__GUARDS__WATCH __OPEN__GATES ######~~~~          ##
+    ############################################################################
     """),
 }

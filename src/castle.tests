@@ -42,7 +42,17 @@ fn answers_to(room: Room) -> List<List<Blot>> {
 }
 
 test "in these rooms, just one gap will do" {
-  expect answers_to(each(gatehouse, drawbridge, guardroom, kennels, belfry).room).size == 1
+  expect answers_to(each(gatehouse, drawbridge, guardroom, kennels, belfry, portcullis).room).size
+    == 1
+}
+
+test "the armory has too few blots for its three orders, and one way to spend them" {
+  expect armory.room.blots.size == 2 and armory.room.lines.size == 3
+  expect answers_to(armory.room).size == 1
+}
+
+test "in these rooms, no one arrangement is enough" {
+  expect answers_to(each(gallery, postern, buttery).room).is_empty()
 }
 
 test "no arrangement asks the servants for something that can't be done" {

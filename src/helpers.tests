@@ -53,6 +53,13 @@ pub const solutions: List<Text> = [
   "hhhhhhhhkhjjkhhhhhhhhhhhhhh",
   "lllllllllllllllkljjhhhjjjhjjlllllllll",
   "klllllllllljljhhhhkhjhhhhjjljjjlllllkhhhhhkklllllllllllllllllljjjllll",
+  "klllllljljhkhjkkklllllllllllllllkllljhhhhhhhhhhhjhkjjjlljjlllllllllllllllllkk",
+  "kkllllkkllllllljjjjkkkklllllllllljjjlllllkkk",
+  "kllllkkkllllllkljjllljjhhhjjllllllllllllllllklkkkkkklllllljjjh",
+  "llllllllkljjjjjjhjllkljllllllljlllllkkkh",
+  "lllllkljjlllljjjllllllllkhhhhhhhhhhhhkjhhhhkklllllllkljlllljjjllllllkkkkllllll",
+  "lllljlkklllkkkkllllllllllllllkhhkhjljhhhkhjjhjlkljjjjhjlkljkkhkkkklljllllkhhhhhh"
+    + "jjjjhhhhhhhhhhhhkkkkhkllllljlkjjjlljjjjlllllllllllllllllllllkkhkk",
 ]
 
 // Returns every way of putting none, some or all of a room's blots in its gaps.
