@@ -48,7 +48,7 @@ fn floor_page(edit app: App, is_roomy: Bool) {
     ui.styled_text(board.legend(app.game), wraps: false, align: :center)
   }
 
-  ui.label(if app.game.is_won() { "You reach the stairs. Press Enter to go on." } else { "" })
+  ui.label(app.notice, style: Style { color: :cyan, bold: true }, align: :center)
   for verdict in app.game.servants().verdicts { verdict_row(verdict) }
   ui.spacer()
   key_line([("arrows", "move"), ("u", "undo"), ("r", "restart"), ("q", "quit")])

@@ -27,6 +27,11 @@ test "the reading changes as soon as a blot hatches" {
   expect screen_after(to_the_comma).contains("obeyed    [OPEN (RED DOORS), AND (GATES)].")
 }
 
+test "what a step did is told until the next one" {
+  expect screen_after(to_the_comma).contains("A comma hatches! Blue gates open.")
+  expect not screen_after(to_the_comma + "k").contains("hatches")
+}
+
 test "the arrows move as h, j, k and l do" {
   expect screen_after(right.repeat(8) + up + right + down + down + "\x1b[D")
     == screen_after(to_the_comma + "h")

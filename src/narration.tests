@@ -1,0 +1,42 @@
+import ./game { Direction }
+import ./room { Room }
+
+// Returns what's said of each step.
+fn story_of(plan: Str, steps: [Direction]) -> List<Text> {
+  var game = Game(Room.from_plan(plan)), story = List<Text>()
+  for direction in steps {
+    before = active_things(game)
+    outcome = game.step(direction)
+    story.push(narrate(outcome, game, before))
+  }
+
+  story
+}
+
+test "a mark is announced as it hatches and curls up, with all that it changes" {
+  plan = """
+    drdbbb######@ ##
+    ############o.##
+    OPEN__DOORS __LOWER __BRIDGES ##
+    ############  ##
+    """
+  expect story_of(plan, [:south, :south]) == [
+    "A period hatches! Doors open. Blue bridges come down.",
+    "The period curls up. Doors shut. Blue bridges go up.",
+  ]
+}
+
+test "a bell is announced, with what it sets off" {
+  plan = "DISMISS __GUARDS__IF__BELLS __RING\n@ er  mb"
+  expect story_of(plan, [:east, :east, :east]) == [
+    "Red bells ring. Blue guards leave.",
+    "Red bells fall silent. Blue guards return.",
+    "The blue guard has no orders to leave.",
+  ]
+}
+
+test "a blot that can't roll says why" {
+  expect story_of("@ o,~~", [:east]) == ["The blot shrinks from the water."]
+  expect story_of("@ o,hr", [:east]) == ["The red hound growls."]
+  expect story_of("@ o,o,", [:east]) == ["You can roll only one blot at a time."]
+}
