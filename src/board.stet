@@ -1,15 +1,19 @@
 // Draws a room. Each square is two columns wide, so that it looks about square.
 import extra/tui { Frame, Run, Style }
+import ./brackets { bracket_passage }
 import ./game { Game }
 import ./room { Spot, Tile }
-import ./sentences { Mark }
-import ./servants { Fixture, Servants, Thing }
+import ./sentences { Mark, Passage }
+import ./servants { Fixture, Servants, Thing, Verdict }
 import ./words { Color, Noun }
 
 const floor: tui.Color = :numbered(234)
-const paper: tui.Color = :numbered(187)
+const paper: tui.Color = :numbered(230)
+const faded_paper: tui.Color = :numbered(144)
 const gold: tui.Color = :numbered(220)
 const black: tui.Color = :numbered(16)
+
+const nonsense = Style { color: :numbered(225), background: :numbered(96), italic: true }
 
 const apprentice = Run {
   text: "@ ",
@@ -21,6 +25,13 @@ const stairs = Run { text: "▄█", style: Style { color: :numbered(83), backgr
 pub table paint(color: Color) -> tui.Color {
   :red  => :numbered(203)
   :blue => :numbered(39)
+}
+
+// Darker shades than `paint`'s, for writing on paper.
+table ink(color: Color?) -> tui.Color {
+  some(:red)  => :numbered(160)
+  some(:blue) => :numbered(20)
+  none        => black
 }
 
 table symbol(noun: Noun) -> Str {
@@ -44,6 +55,29 @@ pub fn draw(edit frame: Frame, game: Game) {
       frame.put(left + 2 * column, top + row, run.text, run.style)
     }
   }
+
+  // The servants read every word once, in this same order.
+  styles = servants.verdicts.flat_map(verdict => word_styles(verdict))
+  for at, printed in game.room.lines.flat_map(line => line) {
+    spelling = printed.word.spelling()
+    padded = spelling.pad_end(spelling.size.round_up(2))
+    frame.put(left + 2 * printed.start.column, top + printed.start.row, padded, styles[at])
+  }
+}
+
+// Words are bright while they're obeyed, and a color stains all the words that it describes.
+fn word_styles(verdict: Verdict) -> List<Style> {
+  match verdict {
+    :obeyed(passage) => stained(passage, paper)
+    :waiting(passage) => stained(passage, faded_paper)
+    :ignored(tokens, _) => List.filled(tokens.count(token => token != :comma), nonsense)
+  }
+}
+
+fn stained(passage: Passage, background: tui.Color) -> List<Style> {
+  bracket_passage(passage).flat_map(phrase => {
+    List.filled(phrase.word_count(), Style { color: ink(phrase.color), background, bold: true })
+  })
 }
 
 // Returns where a room's edge goes in a window. It's centered if it fits, and otherwise scrolled to
@@ -66,7 +100,7 @@ fn bare(tile: Tile, servants: Servants) -> Run {
     :floor => Run { text: "· ", style: Style { color: :numbered(238), background: floor } }
     :stairs => stairs
     :gap => Run { text: "__", style: Style { color: gold, background: floor } }
-    :letters(letters) => Run { text: letters, style: Style { color: black, background: paper } }
+    :letters(letters) => Run { text: letters }  // `draw` then inks the whole word.
     :thing(thing) => fixture(thing, servants.let_pass(Fixture { thing, is_occupied: false }))
   }
 }

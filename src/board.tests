@@ -35,6 +35,25 @@ test "a door is drawn solid only while it bars the way" {
   expect is_door_solid(game)
 }
 
+// Returns the words of a one-row room that are written in a wanted style.
+fn words_in(plan: Str, is_wanted: fn(Style) -> Bool) -> List<Text> {
+  runs = drawn(Game(Room.from_plan(plan)), (plan.size, 1)).runs()[0]
+  runs.filter(run => is_wanted(run.style)).map(run => run.text.trim())
+}
+
+test "the words on the floor show how they're read" {
+  red = ink(:red)
+  expect words_in("@ OPEN__RED __DOORS __AND __GATES ", style => style.color == red)
+    == ["RED", "DOORS", "AND", "GATES"]
+  expect words_in("@ OPEN__RED __DOORS _,AND __GATES ", style => style.color == red)
+    == ["RED", "DOORS"]
+
+  line = "@ AND _,AND _.NEVER _,SHUT__DOORS _,AND __OPEN__GATES "
+  expect words_in(line, style => style == nonsense) == ["AND", "AND"]
+  expect words_in(line, style => style.background == faded_paper) == ["NEVER", "SHUT", "DOORS"]
+  expect words_in(line, style => style.background == paper) == ["AND", "OPEN", "GATES"]
+}
+
 test "the apprentice is in sight in any window" {
   game = Game(Room.from_plan(each(cell, "@ ######\n########", "########\n########\n######@ ")))
   expect drawn(game, (each(1..16), each(1..6))).text().contains("@")

@@ -7,6 +7,10 @@ import ./words { Color }
 // A stretch of a reading. It has a color if it's a group that the color describes.
 pub data Phrase { text: Text, color: Color? = none }
 
+pub fn Phrase.word_count(self) -> Size {
+  @text.words().filter(part => part.bytes.any(byte => byte.is_letter())).size
+}
+
 // Returns one clause of an order, with whatever joins it to its neighbors or ends the sentence.
 pub fn bracket_passage(passage: Passage) -> List<Phrase> {
   opening = if passage.is_first { "[" } else { "AND [" }

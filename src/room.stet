@@ -20,7 +20,7 @@ pub type Tile = wall | moat | floor | stairs | gap | letters(Text) | thing(Thing
 pub data Blot { at: Spot, mark: Mark }
 
 // A word on the floor. The last of a line has no gap after it.
-pub data Printed { word: Token, gap_after: Spot? }
+pub data Printed { word: Token, start: Spot, gap_after: Spot? }
 
 pub data Room {
   tiles: List<List<Tile>>,
@@ -110,9 +110,10 @@ fn lines_in(tiles: [Tile], row: Int) -> List<List<Printed>> {
     if next is :letters(_) { continue }
 
     word = word_named(spelling) else fail BadPlan.unknown_word(spelling)
+    start = Spot { column: column + 1 - spelling.size.ceil_div(2), row }
     spelling.clear()
     gap_after: Spot? = if next is :gap { Spot { column: column + 1, row } } else { none }
-    line.push(Printed { word, gap_after })
+    line.push(Printed { word, start, gap_after })
     if gap_after is none { lines.push(replace(edit line, [])) }
   }
 

@@ -33,6 +33,7 @@ test "lines are found from the top and from the left, with their gaps" {
   expect lines.map(line => line.map(printed => printed.word.spelling()).join(" "))
     == ["SHUT RED DOORS", "NEVER", "OPEN GATES"]
   expect lines[0].map(printed => printed.gap_after) == [spot(2, 1), spot(5, 1), none]
+  expect lines[0].map(printed => printed.start) == [spot(0, 1), spot(3, 1), spot(6, 1)]
 }
 
 test "a mistake in a plan is refused" {
