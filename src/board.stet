@@ -34,13 +34,16 @@ table ink(color: Color?) -> tui.Color {
   none        => black
 }
 
-table symbol(noun: Noun) -> Str {
-  :doors   => "Π"
-  :gates   => "#"
-  :bridges => "="
-  :guards  => "♜"
-  :hounds  => "♞"
-  :bells   => "Ω"
+table symbol(noun: Noun, lets_pass: Bool) -> Str {
+  :doors             | false => "Π"
+  :gates             | false => "#"
+  :doors or :gates   | true  => "∩"
+  :bridges           | false => "/"
+  :bridges           | true  => "="
+  :guards            | false => "♜"
+  :hounds            | false => "♞"
+  :guards or :hounds | true  => "◦"
+  :bells             | _     => "Ω"
 }
 
 // Draws as much of the room as fits, keeping the apprentice in sight.
@@ -105,10 +108,10 @@ fn bare(tile: Tile, servants: Servants) -> Run {
   }
 }
 
-// The color's initial and the reversed square say it all again, for a screen with no colors.
+// The color's initial is for those who can't see the color.
 fn fixture(thing: Thing, lets_pass: Bool) -> Run {
   Run {
-    text: "{symbol(thing.noun)}{thing.color.name.first_bytes(1)}",
+    text: "{symbol(thing.noun, lets_pass)}{thing.color.name.first_bytes(1)}",
     style: Style { color: paint(thing.color), background: floor, reverse: not lets_pass },
   }
 }
@@ -129,23 +132,25 @@ fn standing_on(tile: Tile, run: Run) -> Run {
   Run { ..run, style: Style { ..run.style, color: paint(thing.color), underline: true } }
 }
 
-// Names each symbol that's in this room.
+// Names each symbol that's in this room, as it looks when it's in the way.
 pub fn legend(game: Game) -> List<Run> {
-  var runs = List<Run>()
+  var entries = List<List<Run>>()
   for mark in Mark.all {
-    if game.now.blots.any(each => each.mark == mark) { runs += entry(blot(mark).text, mark.name) }
+    if game.now.blots.any(each => each.mark == mark) { entries.push(entry(blot(mark), mark.name)) }
   }
 
   fixtures = game.fixtures()
   for noun in Noun.all {
     if fixtures.any(((_, each)) => each.thing.noun == noun) {
-      runs += entry(symbol(noun), noun.singular)
+      sign = Run { text: symbol(noun, false), style: Style { reverse: noun != :bells } }
+      entries.push(entry(sign, noun.singular))
     }
   }
 
-  runs + entry(stairs.text, "stairs")
+  entries.push(entry(stairs, "exit"))
+  entries.join([Run { text: "  " }])
 }
 
-fn entry(sign: Str, name: Str) -> List<Run> {
-  [Run { text: sign.trim() }, Run { text: " {name}  ", style: Style { dim: true } }]
+fn entry(sign: Run, name: Str) -> List<Run> {
+  [Run { ..sign, text: sign.text.trim() }, Run { text: " {name}", style: Style { dim: true } }]
 }

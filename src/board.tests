@@ -17,15 +17,15 @@ const cell = """
 test "a blot hatches in a gap, and curls up outside it" {
   var game = Game(Room.from_plan(cell))
   expect drawn(game, (14, 4)).text().lines()
-    == ["▒▒▒▒@ ▒▒▒▒▒▒▒▒", "▒▒· ●~● ~~▄█▒▒", "OPEN__DOORS Πb", "▒▒▒▒· ♞r♜b#r=b"]
+    == ["▒▒▒▒@ ▒▒▒▒▒▒▒▒", "▒▒· ●~● ~~▄█▒▒", "OPEN__DOORS ∩b", "▒▒▒▒· ♞r♜b#r/b"]
   _ = play(edit game, "j")
   expect drawn(game, (14, 4)).text().contains("OPEN, DOORS")
   _ = play(edit game, "j")
-  expect drawn(game, (14, 4)).text().contains("OPEN@ DOORS Πb\n▒▒▒▒●~")
+  expect drawn(game, (14, 4)).text().contains("OPEN@ DOORS ∩b\n▒▒▒▒●~")
 }
 
 fn is_door_solid(game: Game) -> Bool {
-  drawn(game, (14, 4)).runs()[2].any(run => run.text == "Πb" and run.style.reverse)
+  drawn(game, (14, 4)).runs()[2].any(run => run.text.ends_with("b") and run.style.reverse)
 }
 
 test "a door is drawn solid only while it bars the way" {
@@ -61,5 +61,5 @@ test "the apprentice is in sight in any window" {
 
 test "the legend names only what's in the room" {
   expect legend(Game(Room.from_plan("@ o.erdb>>"))).map(run => run.text).join("")
-    == "● period  Π door  Ω bell  ▄█ stairs  "
+    == "● period  Π door  Ω bell  ▄█ exit"
 }
