@@ -5,9 +5,13 @@ import ./narration
 
 pub type RoomNumber = Int where 0 <= it < chambers.size
 
+pub type Page = floor | plan(selected: RoomNumber) | ending
+
 pub type App {
+  pub page: Page = :floor,
   pub readonly number: RoomNumber,
   pub readonly game: Game,
+  pub readonly finished: Set<RoomNumber> = Set(),
   // What came of the last key.
   pub readonly notice: Text = "",
 }
@@ -19,10 +23,11 @@ pub fn App.chamber(self) -> read Chamber { chambers[@number] }
 pub fn App.step(edit self, direction: Direction) {
   before = narration.active_things(@game)
   outcome = @game.step(direction)
-  @notice = if @game.is_won() {
-    "You reach the stairs! Press Enter to go on."
+  if @game.is_won() {
+    @finished.add(@number)
+    @notice = "You reach the stairs! Press Enter to go on."
   } else {
-    narration.narrate(outcome, @game, before)
+    @notice = narration.narrate(outcome, @game, before)
   }
 }
 
@@ -35,12 +40,22 @@ pub fn App.restart(edit self) {
   @notice = "Everything is back where it started."
 }
 
-// Goes on to the next room, if the apprentice is on the stairs.
+// Goes on from the stairs to the next room that's unfinished, coming round to any that were
+// skipped.
 pub fn App.climb_stairs(edit self) {
-  if @game.is_won() and RoomNumber.of(@number + 1) is some(next) { @enter(next) }
+  if not @game.is_won() { return }
+  for ahead in 1..chambers.size {
+    next = (@number + ahead) % chambers.size
+    if not @finished.has(next) { return @enter(next) }
+  }
+
+  @page = :ending
 }
 
+// A room is entered afresh, unless the apprentice is already at work in it.
 pub fn App.enter(edit self, number: RoomNumber) {
+  @page = :floor
+  if number == @number and not @game.is_won() { return }
   @number = number
   @game = Game(chambers[number].room)
   @notice.clear()

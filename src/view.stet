@@ -1,7 +1,7 @@
 // What the screen shows, and what each key does.
 import extra/term_ui as ui
 import extra/tui { Run, Style }
-import ./app { App }
+import ./app { App, RoomNumber }
 import ./board
 import ./brackets { bracket_passage }
 import ./castle { chambers }
@@ -29,7 +29,11 @@ table keys_for(direction: Direction) -> [tui.Key; 2] {
 pub fn show(edit app: App) {
   ui.with_size((columns, rows) => {
     ui.column(height: :fill, padding: (max(columns - page_width, 0) / 2, 0), () => {
-      floor_page(edit app, is_roomy: columns >= page_width and rows >= full_height)
+      match app.page {
+        :floor => floor_page(edit app, is_roomy: columns >= page_width and rows >= full_height)
+        :plan(selected) => plan_page(edit app, selected)
+        :ending => ending_page(edit app)
+      }
     })
   })
 
@@ -51,7 +55,7 @@ fn floor_page(edit app: App, is_roomy: Bool) {
   ui.label(app.notice, style: Style { color: :cyan, bold: true }, align: :center)
   for verdict in app.game.servants().verdicts { verdict_row(verdict) }
   ui.spacer()
-  key_line([("arrows", "move"), ("u", "undo"), ("r", "restart"), ("q", "quit")])
+  key_line([("arrows", "move"), ("u", "undo"), ("r", "restart"), ("m", "map"), ("q", "quit")])
 
   for direction in Direction.all {
     for key in keys_for(direction) {
@@ -62,6 +66,37 @@ fn floor_page(edit app: App, is_roomy: Bool) {
   if ui.is_pressed(:char('u')) or ui.is_pressed(:backspace) { app.undo() }
   if ui.is_pressed(:char('r')) { app.restart() }
   if ui.is_pressed(:enter) { app.climb_stairs() }
+  if ui.is_pressed(:char('m')) { app.page = :plan(app.number) }
+}
+
+fn plan_page(edit app: App, selected: RoomNumber) {
+  title("The castle", "{app.finished.size} of {chambers.size} rooms finished")
+  ui.label("")
+  chosen: RoomNumber = ui.list("rooms", chambers.size, selected, number => {
+    tick = if app.finished.has(number) { "✓" } else { " " }
+    here = if number == app.number { "  @" } else { "" }
+    ui.label(" {tick} {"{number + 1}".pad_start(2)}  {chambers[number].name}{here}")
+  })
+
+  key_line([("arrows", "choose"), ("Enter", "go there"), ("Esc", "back"), ("q", "quit")])
+
+  app.page = :plan(chosen)
+  if ui.is_pressed(:enter) { app.enter(chosen) }
+  if ui.is_pressed(:escape) or ui.is_pressed(:char('m')) { app.page = :floor }
+}
+
+fn ending_page(edit app: App) {
+  title("The proofs are delivered", "all {chambers.size} rooms finished")
+  ui.spacer()
+  ui.text("The Queen reads them through, looks you over, and writes on the floor:", align: :center)
+  ui.label("")
+  ui.text("PAY THE APPRENTICE NEVER SEND FOR THE GUARDS", style: heading, align: :center)
+  ui.label("")
+  ui.text("Then she winks, and rolls you one small round blot.", align: :center)
+  ui.spacer()
+  key_line([("m", "map"), ("q", "quit")])
+
+  if ui.is_pressed(:char('m')) { app.page = :plan(app.number) }
 }
 
 fn title(name: Str, aside: Str) {

@@ -1,5 +1,4 @@
 // A Session runs the view with no terminal.
-import ./app { RoomNumber }
 import ./helpers { solutions }
 
 const right = "\x1b[C"
@@ -56,6 +55,27 @@ test "Enter goes on to the next room, but only from the stairs" {
   expect screen_after("\r").contains("The Gatehouse")
   expect screen_after(solutions[0]).contains("Press Enter")
   expect screen_after(solutions[0] + "\r").contains("The Drawbridge")
+}
+
+test "the map leads to any room, and ticks those that are finished" {
+  expect screen_after("m" + down + down + "\r").contains("The Scullery  room 3")
+  expect screen_after(solutions[0] + "\rm")
+    .contains("✓  1  The Gatehouse\n    2  The Drawbridge  @")
+}
+
+test "a look at the map doesn't disturb the room" {
+  expect screen_after(to_the_comma + each("mm", "m\r", "m{down}\x1b")) == screen_after(to_the_comma)
+}
+
+test "the game ends once every room is finished, even if some were skipped" {
+  var app = App.new()
+  app.enter(2)
+  for at in 0..chambers.size {
+    screen = screen_of(edit app, solutions[(2 + at) % chambers.size] + "\r")
+    expect screen.contains("The proofs are delivered") == (at == chambers.size - 1)
+  }
+
+  expect screen_of(edit app, "m\r").contains("nonsense  LOWER BRIDGES DISMISS GUARDS")
 }
 
 test "a small window keeps the reading and the apprentice" {
