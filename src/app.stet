@@ -5,7 +5,7 @@ import ./narration
 
 pub type RoomNumber = Int where 0 <= it < chambers.size
 
-pub type Page = floor | plan(selected: RoomNumber) | ending
+pub type Page = floor | handbook | plan(selected: RoomNumber) | ending
 
 pub type App {
   pub page: Page = :floor,
@@ -39,6 +39,8 @@ pub fn App.restart(edit self) {
   @game.restart()
   @notice = "Everything is back where it started."
 }
+
+pub fn App.give_hint(edit self) { @notice = chambers[@number].hint }
 
 // Goes on from the stairs to the next room that's unfinished, coming round to any that were
 // skipped.

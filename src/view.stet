@@ -11,12 +11,41 @@ import ./servants { Verdict }
 import ./words { written }
 
 const page_width = 80
+const margin_width = 10
 
 // In a shorter window than this, the story and the legend give way to the room and its reading.
 const full_height = 22
 
 const heading = Style { bold: true }
 const quiet = Style { dim: true }
+
+const handbook: List<(Text, Text)> = [
+  (
+    "Blots",
+    "In a gap, ●~ hatches into a comma and ● into a period. You can push but not pull. Push a mark out of its gap to use it elsewhere.",
+  ),
+  ("Colors", "RED or BLUE describes all the nouns in its ( )."),
+  (
+    "If",
+    "A condition governs all the commands in its [ ], from either end. The conditions are NEVER, and IF or UNLESS with BELLS RING or GUARDS WATCH. One bell or one guard is enough.",
+  ),
+  (
+    "Commas",
+    "Before AND, a comma ends the ( ), and ends the [ ] too if a new command follows. Between a condition and its commands it's harmless. Anywhere else it makes nonsense.",
+  ),
+  (
+    "Periods",
+    "A period ends a sentence, as the end of a line does. Each sentence has one reading or is nonsense, which the servants ignore.",
+  ),
+  (
+    "Orders",
+    "The servants read from the top, and a later order overrules an earlier one. An order holds only while it's written.",
+  ),
+  (
+    "Things",
+    "Anything drawn solid bars your way until it's ordered out of it: Π and # open to ∩, / comes down to =, and ♜ and ♞ leave a ◦. Nothing comes back, and a bell Ω rings, while you or a blot is in its place.",
+  ),
+]
 
 table keys_for(direction: Direction) -> [tui.Key; 2] {
   :north => [:up, :char('k')]
@@ -31,6 +60,7 @@ pub fn show(edit app: App) {
     ui.column(height: :fill, padding: (max(columns - page_width, 0) / 2, 0), () => {
       match app.page {
         :floor => floor_page(edit app, is_roomy: columns >= page_width and rows >= full_height)
+        :handbook => handbook_page(edit app)
         :plan(selected) => plan_page(edit app, selected)
         :ending => ending_page(edit app)
       }
@@ -52,10 +82,22 @@ fn floor_page(edit app: App, is_roomy: Bool) {
     ui.styled_text(board.legend(app.game), wraps: false, align: :center)
   }
 
-  ui.label(app.notice, style: Style { color: :cyan, bold: true }, align: :center)
+  ui.text(
+    if app.notice.is_empty() { " " } else { app.notice },
+    style: Style { color: :cyan, bold: true },
+    align: :center,
+  )
   for verdict in app.game.servants().verdicts { verdict_row(verdict) }
   ui.spacer()
-  key_line([("arrows", "move"), ("u", "undo"), ("r", "restart"), ("m", "map"), ("q", "quit")])
+  key_line([
+    ("?", "rules"),
+    ("arrows", "move"),
+    ("u", "undo"),
+    ("r", "restart"),
+    ("i", "hint"),
+    ("m", "map"),
+    ("q", "quit"),
+  ])
 
   for direction in Direction.all {
     for key in keys_for(direction) {
@@ -66,7 +108,31 @@ fn floor_page(edit app: App, is_roomy: Bool) {
   if ui.is_pressed(:char('u')) or ui.is_pressed(:backspace) { app.undo() }
   if ui.is_pressed(:char('r')) { app.restart() }
   if ui.is_pressed(:enter) { app.climb_stairs() }
+  if ui.is_pressed(:char('i')) { app.give_hint() }
+  if ui.is_pressed(:char('?')) { app.page = :handbook }
   if ui.is_pressed(:char('m')) { app.page = :plan(app.number) }
+}
+
+// This page scrolls, so the whole reading can be seen here in a window that's too small for it.
+fn handbook_page(edit app: App) {
+  title("The servants' handbook", app.chamber().name)
+  ui.scroll("handbook", () => {
+    for verdict in app.game.servants().verdicts { verdict_row(verdict) }
+    ui.label("")
+    for (topic, rule) in handbook {
+      ui.row(() => {
+        ui.label(topic, style: heading, width: :fixed(margin_width))
+        ui.text(rule, width: :fill)
+      })
+    }
+
+    ui.label("")
+    ui.text(app.chamber().story)
+  })
+
+  key_line([("arrows", "scroll"), ("Esc", "back"), ("q", "quit")])
+
+  if ui.is_pressed(:escape) or ui.is_pressed(:char('?')) { app.page = :floor }
 }
 
 fn plan_page(edit app: App, selected: RoomNumber) {
@@ -130,7 +196,7 @@ fn verdict_row(verdict: Verdict) {
   }
 
   ui.row(() => {
-    ui.label(label, style: Style { color, bold: true }, width: :fixed(10))
+    ui.label(label, style: Style { color, bold: true }, width: :fixed(margin_width))
     ui.styled_text(runs, width: :fill)
   })
 }

@@ -78,6 +78,22 @@ test "the game ends once every room is finished, even if some were skipped" {
   expect screen_of(edit app, "m\r").contains("nonsense  LOWER BRIDGES DISMISS GUARDS")
 }
 
+test "i gives the room's hint" {
+  room = each(0..chambers.size)
+  expect screen_after("i", room).contains(chambers[room].hint)
+}
+
+test "the handbook has the reading and the rules, and moves nothing" {
+  screen = screen_after(to_the_comma + "?")
+  expect screen.contains("[OPEN (RED DOORS), AND (GATES)].") and screen.contains("is in its place.")
+  expect screen_after(to_the_comma + "?j{down}" + each("?", "\x1b")) == screen_after(to_the_comma)
+}
+
+test "in a tiny window, the handbook scrolls to the rest of the reading" {
+  expect not screen_after("?", room: 9, size: (30, 5)).contains("NEVER")
+  expect screen_after("?" + down.repeat(4), room: 9, size: (30, 5)).contains("NEVER")
+}
+
 test "a small window keeps the reading and the apprentice" {
   screen = screen_after(to_the_comma, size: (44, 9))
   expect screen.contains("[OPEN (RED DOORS), AND (GATES)].") and screen.contains("@")
