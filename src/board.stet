@@ -86,7 +86,7 @@ fn stained(passage: Passage, background: tui.Color) -> List<Style> {
 // Returns where a room's edge goes in a window. It's centered if it fits, and otherwise scrolled to
 // put `focus` near the middle.
 fn origin(window: Int, length: Int, focus: Int) -> Int {
-  if length <= window { return (window - length) / 2 }
+  if length <= window { return (window - length).ceil_div(2) }
   -(focus - (window - 1) / 2).clamp(0, length - window)
 }
 

@@ -29,12 +29,12 @@ pub data Question { sense: Sense, color: Color?, activity: Activity }
 
 // Why a sentence is nonsense.
 pub table Flaw  | reason: Str {
-  no_verb       | "it doesn't begin as an order does"
+  no_verb       | "no verb to start it"
   unfinished    | "it breaks off"
-  stray_comma   | "a comma doesn't belong there"
-  missing_comma | "AND needs a comma before it"
-  run_on        | "two orders run together"
-  out_of_place  | "a word is out of place"
+  stray_comma   | "a stray comma"
+  missing_comma | "AND needs a comma"
+  run_on        | "orders run together"
+  out_of_place  | "a word out of place"
 }
 
 // Returns the one reading of a sentence, or fails with the reason that it has none.

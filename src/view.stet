@@ -5,7 +5,7 @@ import ./app { App, RoomNumber }
 import ./board
 import ./brackets { bracket_passage }
 import ./castle { chambers }
-import ./game { Direction }
+import ./game { Direction, Game }
 import ./sentences { Passage }
 import ./servants { Verdict }
 import ./words { written }
@@ -17,6 +17,7 @@ const margin_width = 10
 const full_height = 22
 
 const heading = Style { bold: true }
+const news = Style { color: :cyan, bold: true }
 const quiet = Style { dim: true }
 
 const handbook: List<(Text, Text)> = [
@@ -71,33 +72,7 @@ pub fn show(edit app: App) {
 }
 
 fn floor_page(edit app: App, is_roomy: Bool) {
-  title(app.chamber().name, "room {app.number + 1} of {chambers.size}")
-  if is_roomy { ui.text(app.chamber().story) }
-
-  ui.canvas(
-    height: :at_most(app.game.room.tiles.size + 2),
-    (edit frame) => board.draw(edit frame, app.game),
-  )
-  if is_roomy {
-    ui.styled_text(board.legend(app.game), wraps: false, align: :center)
-  }
-
-  ui.text(
-    if app.notice.is_empty() { " " } else { app.notice },
-    style: Style { color: :cyan, bold: true },
-    align: :center,
-  )
-  for verdict in app.game.servants().verdicts { verdict_row(verdict) }
-  ui.spacer()
-  key_line([
-    ("?", "rules"),
-    ("arrows", "move"),
-    ("u", "undo"),
-    ("r", "restart"),
-    ("i", "hint"),
-    ("m", "map"),
-    ("q", "quit"),
-  ])
+  draw_floor(app.number, app.game, app.notice, is_roomy)
 
   for direction in Direction.all {
     for key in keys_for(direction) {
@@ -111,6 +86,34 @@ fn floor_page(edit app: App, is_roomy: Bool) {
   if ui.is_pressed(:char('i')) { app.give_hint() }
   if ui.is_pressed(:char('?')) { app.page = :handbook }
   if ui.is_pressed(:char('m')) { app.page = :plan(app.number) }
+}
+
+fn draw_floor(number: RoomNumber, game: Game, notice: Str, is_roomy: Bool) {
+  title(chambers[number].name, "room {number + 1} of {chambers.size}")
+  if is_roomy { ui.text(chambers[number].story) }
+
+  // The room is the part that shrinks when there isn't space for everything.
+  ui.canvas(
+    height: :at_most(game.room.tiles.size + 2),
+    (edit frame) => board.draw(edit frame, game),
+  )
+  if is_roomy {
+    ui.styled_text(board.legend(game), wraps: false, align: :center)
+  }
+
+  // An empty notice keeps its row, so that the reading doesn't jump.
+  ui.text(if notice.is_empty() { " " } else { notice }, style: news, align: :center)
+  for verdict in game.servants().verdicts { verdict_row(verdict) }
+  ui.spacer()
+  key_line([
+    ("?", "rules"),
+    ("arrows", "move"),
+    ("u", "undo"),
+    ("r", "restart"),
+    ("i", "hint"),
+    ("m", "map"),
+    ("q", "quit"),
+  ])
 }
 
 // This page scrolls, so the whole reading can be seen here in a window that's too small for it.

@@ -1,5 +1,6 @@
 // A Session runs the view with no terminal.
-import ./helpers { solutions }
+import ./helpers { arrangements_of, solutions }
+import ./room { Room }
 
 const right = "\x1b[C"
 const down = "\x1b[B"
@@ -38,7 +39,7 @@ test "the arrows move as h, j, k and l do" {
 
 test "nonsense is marked, with its reason" {
   expect screen_after("", room: 1)
-    .contains("nonsense  LOWER BRIDGES DISMISS GUARDS  two orders run together")
+    .contains("nonsense  LOWER BRIDGES DISMISS GUARDS  orders run together")
 }
 
 test "a command whose condition is false is shown as withheld" {
@@ -97,4 +98,45 @@ test "in a tiny window, the handbook scrolls to the rest of the reading" {
 test "a small window keeps the reading and the apprentice" {
   screen = screen_after(to_the_comma, size: (44, 9))
   expect screen.contains("[OPEN (RED DOORS), AND (GATES)].") and screen.contains("@")
+}
+
+fn reading_text(verdict: Verdict) -> Text {
+  match verdict {
+    :obeyed(passage) | :waiting(passage) => passage_runs(passage).map(run => run.text).join("")
+    :ignored(tokens, flaw) => "{written(tokens)}  {flaw.reason}"
+  }
+}
+
+test "80 by 24 has space for the whole room and the whole reading, however the blots are placed" {
+  set_time_limit(120s)
+  number = each(0..chambers.size)
+  room = chambers[number].room
+  for blots in arrangements_of(room) {
+    game = Game(Room { ..room, blots })
+    var session = ui.Session.new((80, 24))
+    screen = session
+      .render((edit provider) => with ui.View = edit provider {
+        draw_floor(number, game, "", is_roomy: true)
+      })
+      .text()
+    expect screen.lines().count(line => line.contains("▒▒")) == room.tiles.size
+    expect game.servants().verdicts.all(verdict => screen.contains(reading_text(verdict)))
+    expect screen.contains("exit") and screen.contains("q quit")
+  }
+}
+
+test "no keys crash the game, or hide the apprentice, in a window of any size" (
+  room: RoomNumber,
+  choices: List<u8>,
+  columns: u8,
+  rows: u8,
+) {
+  var app = App.new(), session = ui.Session.new((Int(columns), Int(rows)))
+  app.enter(room)
+  for choice in choices.first_items(40) {
+    frame = session.render((edit provider) => with ui.View = edit provider { show(edit app) })
+    if app.page is :floor and columns >= 40 and rows >= 16 { expect frame.text().contains("@") }
+    events = session.active_events()
+    if not session.has_quit() { session.send_event(events[choice % events.size]) }
+  }
 }
