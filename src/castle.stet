@@ -17,7 +17,7 @@ pub const chambers: List<Chamber> = [
   armory,
   postern,
   buttery,
-  print_shop,
+  throne_room,
 ]
 
 fn plan(drawing: Str) -> Room {
@@ -251,9 +251,9 @@ const buttery = Chamber {
     """),
 }
 
-const print_shop = Chamber {
-  name: "The Print Shop",
-  story: "The last room, and the steward's masterpiece. Four things need doing and you "
+const throne_room = Chamber {
+  name: "The Throne Room",
+  story: "The Queen is just past the steward's masterpiece. Four things need doing and you "
     + "have three blots, so one of them will have to work twice.",
   hint: "Ring the bell with a comma, which frees the other. The period is for the gates.",
   room: plan("""

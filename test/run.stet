@@ -1,6 +1,6 @@
 // Types into the built program, PROGRAM, on a terminal of its own, and checks what it draws.
 //
-// Keep this to starting, a key or two and quitting. Test whole screens with a ui.Session.
+// It plays the first room. The rest of the castle is played in src/view.tests.
 import exec
 import net
 import settings
@@ -31,6 +31,8 @@ fn main() {
   wait_for(terminal, edit screen, "[OPEN (RED DOORS AND GATES)].")
   terminal.add("llllllllkljj".bytes)
   wait_for(terminal, edit screen, "[OPEN (RED DOORS), AND (GATES)].")
+  terminal.add("kllllllllljljjjllk\r".bytes)
+  wait_for(terminal, edit screen, "The Drawbridge")
   terminal.add("q".bytes)
 
   // Read to the end, since it can't end while the terminal's buffer is full.
