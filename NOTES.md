@@ -10,7 +10,7 @@ SPEC.md is a short brief, so these were decided here. The owner may want otherwi
 - **How much does one mistake spoil?** One sentence. Periods cut a line into sentences, and each
   has its own reading or is nonsense.
 - **Is progress saved?** No, since the spec calls for no files. Every room can be entered from the
-  castle's plan instead.
+  map instead.
 
 ## Rules that must always hold
 1. The same marks in the same gaps always mean one thing, or else are marked as nonsense.
@@ -19,4 +19,22 @@ SPEC.md is a short brief, so these were decided here. The owner may want otherwi
 4. Words never move.
 5. I never gain or lose a blot, and a comma's blot never turns into a period's.
 6. Neither I nor a blot is ever inside a wall, a word, the moat, a shut door or another blot.
-7. Every room can be finished, though not without moving a blot, and I can take back any move.
+7. Every room can be finished, though not without moving a blot, and I can take back any move that
+   I've made in it.
+
+## Other rules
+- With no order about it, a door, gate, bridge, guard or hound bars the way.
+- The servants read from the top, and a later order overrules an earlier one.
+- RAISE opens a gate and LOWER shuts it. With a bridge it's the other way round.
+- A comma before AND stops a color, and stops a condition too if a new command follows. One between
+  a condition and its commands changes nothing. Any other comma makes its sentence nonsense.
+- A clause has one condition at most, and a group of nouns one color, which comes first.
+- A condition sees the room as the clauses above it have left it. One bell or guard is enough.
+- A bell rings while the apprentice or a blot stands on it.
+- Nothing closes or comes back while the apprentice or a blot is in its place. A guard who's kept
+  from his post that way doesn't watch.
+- Words are solid. Blots are pushed one at a time, never pulled, and won't go onto the stairs.
+- A restart can be undone. Leaving a room forgets the moves that were made in it.
+- The stairs lead to the next room that's unfinished, or to the ending once there's none.
+- In a small window the story and the legend go first, and then the room scrolls. If even the
+  reading doesn't fit, the rules page scrolls through all of it.
