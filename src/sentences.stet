@@ -31,16 +31,26 @@ pub fn sentences_of(line: [Marked]) -> List<Sentence> {
   // Every word and comma is read once, in its place.
   claim result.flat_map(sentence => sentence.tokens) == line.flat_map(each => tokens_at(each))
 
+  // The line is cut at every period, and nowhere else.
+  claim result.map(sentence => sentence.tokens) == cut_at_periods(line)
+
   var sentences = List<Sentence>(), tokens = List<Token>()
+  spec var start = 0
   for at, marked in line {
     invariant sentences.flat_map(sentence => sentence.tokens) + tokens
       == line[..at].flat_map(each => tokens_at(each))
+    invariant 0 <= start <= at and every i in start..at { line[i].mark != :period }
+    invariant tokens == line[start..at].flat_map(each => tokens_at(each))
+    invariant tokens.is_empty() == (start == at)
+    invariant sentences.map(sentence => sentence.tokens) + cut_at_periods(line[start..])
+      == cut_at_periods(line)
 
     tokens.push(marked.word)
     if marked.mark == :comma { tokens.push(:comma) }
     if marked.mark == :period {
       sentences.push(Sentence(tokens))
       tokens.clear()
+      spec start = at + 1
     }
   }
 
@@ -57,6 +67,13 @@ pub fn passages_of(order: Order) -> List<Passage> {
     is_first: at == 0,
     is_last: at == order.size - 1,
   })
+}
+
+// The words and commas of each sentence in a line.
+pub spec fn cut_at_periods(line: [Marked]) -> List<List<Token>> {
+  if line.is_empty() { return [] }
+  last = line.find_where(marked => marked.mark == :period) else line.size - 1
+  [line[..last + 1].flat_map(each => tokens_at(each))] + cut_at_periods(line[last + 1..])
 }
 
 pub spec fn tokens_at(marked: Marked) -> [Token] {

@@ -23,3 +23,9 @@ test "nonsense doesn't spoil the sentences beside it" {
 test "a comma stays in its sentence" {
   expect verdicts("OPEN RED DOORS, AND GATES") == ["OPEN RED DOORS, AND GATES"]
 }
+
+test "a period leaves no empty sentence behind it" {
+  expect verdicts("OPEN DOORS.") == ["OPEN DOORS"]
+  expect verdicts("OPEN. DOORS.") == ["unfinished: OPEN", "no_verb: DOORS"]
+  expect verdicts("").is_empty()
+}
