@@ -1,4 +1,6 @@
 // What the castle's servants make of their orders. They read from the top, and obey to the letter.
+part obedience
+
 import ./grammar { Clause, Command, Condition, Flaw, Group, Question }
 import ./sentences { Passage, Sentence, passages_of }
 import ./words { Color, Noun, Token, Verb }
@@ -37,6 +39,9 @@ pub fn Servants.hear(edit self, sentence: Sentence, fixtures: [Fixture]) {
 // Returns whether such things have been ordered out of the way. The last order about them wins, and
 // with none they bar the way.
 pub fn Servants.have_cleared(self, thing: Thing) -> Bool {
+  claim result == leave_clear(@verdicts, thing)
+
+  proof last_ruling_wins(@verdicts, thing)
   @verdicts.filter_map(verdict => ruling(verdict, thing)).last() == true
 }
 

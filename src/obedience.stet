@@ -1,0 +1,73 @@
+// What the servants are meant to do, stated apart from the code that does it. That code is proved
+// against this, so nothing here may call it.
+part of servants
+
+// Whether these rows of a reading leave such things out of the way. They are if some command that's
+// obeyed sends them away, and no later one brings them back.
+pub spec fn leave_clear(verdicts: [Verdict], thing: Thing) -> Bool {
+  last = verdicts.last() else return false
+  was_clear = leave_clear(verdicts[..verdicts.size - 1], thing)
+  :obeyed(passage) = last else return was_clear
+  is_clear_after(passage.clause.commands, thing, was_clear)
+}
+
+spec fn is_clear_after(commands: [Command], thing: Thing, was_clear: Bool) -> Bool {
+  last = commands.last() else return was_clear
+  if is_about(last, thing) and sends_away(last.verb, thing.noun) { return true }
+  if is_about(last, thing) and brings_back(last.verb, thing.noun) { return false }
+  is_clear_after(commands[..commands.size - 1], thing, was_clear)
+}
+
+// A color describes the nouns of its own group, and no others.
+spec fn is_about(command: Command, thing: Thing) -> Bool {
+  any group in command.groups {
+    group.nouns.has(thing.noun) and (group.color is none or group.color == thing.color)
+  }
+}
+
+spec fn sends_away(verb: Verb, noun: Noun) -> Bool {
+  match noun {
+    :doors => verb is :open
+    :gates => verb is :open | :raise
+    :bridges => verb is :lower
+    :guards | :hounds => verb is :dismiss
+    :bells => false
+  }
+}
+
+spec fn brings_back(verb: Verb, noun: Noun) -> Bool {
+  match noun {
+    :doors => verb is :shut
+    :gates => verb is :shut | :lower
+    :bridges => verb is :raise
+    :guards | :hounds => verb is :summon
+    :bells => false
+  }
+}
+
+// These are only steps toward the claim of `have_cleared`.
+
+proof fn last_ruling_wins(verdicts: [Verdict], thing: Thing) {
+  claim (verdicts.filter_map(verdict => ruling(verdict, thing)).last() == true)
+    == leave_clear(verdicts, thing)
+
+  if verdicts.last() is some(last) {
+    earlier = verdicts[..verdicts.size - 1]
+    last_ruling_wins(earlier, thing)
+    prove verdicts == earlier + [last]
+    if last is :obeyed(passage) {
+      last_effect_wins(passage.clause.commands, thing, leave_clear(earlier, thing))
+    }
+  }
+}
+
+proof fn last_effect_wins(commands: [Command], thing: Thing, was_clear: Bool) {
+  claim (commands.filter_map(command => effect(command, thing)).last() else was_clear)
+    == is_clear_after(commands, thing, was_clear)
+
+  if commands.last() is some(last) {
+    earlier = commands[..commands.size - 1]
+    last_effect_wins(earlier, thing, was_clear)
+    prove commands == earlier + [last]
+  }
+}
