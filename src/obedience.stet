@@ -2,6 +2,64 @@
 // against this, so nothing here may call it.
 part of servants
 
+// The whole reading of these sentences, from the top.
+pub spec fn verdicts_on(sentences: [Sentence], fixtures: [Fixture]) -> List<Verdict> {
+  last = sentences.last() else return []
+  with_sentence(verdicts_on(sentences[..sentences.size - 1], fixtures), last, fixtures)
+}
+
+// Nonsense adds one row to the reading, and an order adds one for each of its clauses.
+pub spec fn with_sentence(
+  above: [Verdict],
+  sentence: Sentence,
+  fixtures: [Fixture],
+) -> List<Verdict> {
+  match sentence.reading {
+    :nonsense(flaw) => above + [:ignored(sentence.tokens, flaw)]
+    :order(order) => with_clauses(above, order, order.size, fixtures)
+  }
+}
+
+// Adds the first `count` clauses of an order. Each is obeyed if the rows above it meet its
+// condition.
+spec fn with_clauses(
+  verdicts: [Verdict],
+  order: [Clause],
+  count: Int,
+  fixtures: [Fixture],
+) -> List<Verdict> {
+  if count < 1 or count > order.size { return verdicts }
+  above = with_clauses(verdicts, order, count - 1, fixtures)
+  clause = order[count - 1]
+  passage = Passage { clause, is_first: count == 1, is_last: count == order.size }
+  above + [if is_met(clause, above, fixtures) { :obeyed(passage) } else { :waiting(passage) }]
+}
+
+spec fn is_met(clause: Clause, above: [Verdict], fixtures: [Fixture]) -> Bool {
+  proviso = clause.proviso else return true
+  :depends(question) = proviso.condition else return false
+  is_so = any fixture in fixtures {
+    (question.color is none or question.color == fixture.thing.color)
+      and is_doing(fixture, question.activity, above)
+  }
+
+  match question.sense {
+    :affirmed => is_so
+    :denied => not is_so
+  }
+}
+
+// A bell rings while it's stood on. A guard watches unless he's dismissed, or his own post is
+// taken.
+spec fn is_doing(fixture: Fixture, activity: Activity, above: [Verdict]) -> Bool {
+  match activity {
+    :ring => fixture.thing.noun == :bells and fixture.is_occupied
+    :watch => fixture.thing.noun == :guards
+      and not fixture.is_occupied
+      and not leave_clear(above, fixture.thing)
+  }
+}
+
 // Whether these rows of a reading leave such things out of the way. They are if some command that's
 // obeyed sends them away, and no later one brings them back.
 pub spec fn leave_clear(verdicts: [Verdict], thing: Thing) -> Bool {

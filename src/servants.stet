@@ -3,7 +3,7 @@ part obedience
 
 import ./grammar { Clause, Command, Condition, Flaw, Group, Question }
 import ./sentences { Passage, Sentence, passages_of }
-import ./words { Color, Noun, Token, Verb }
+import ./words { Activity, Color, Noun, Token, Verb }
 
 // All that an order can tell about a door, a guard or the like.
 pub data Thing { noun: Noun, color: Color }
@@ -21,6 +21,8 @@ pub fn Servants.new() -> Servants { Servants {} }
 
 // Reads the next sentence. Its conditions see the room as the earlier clauses have left it.
 pub fn Servants.hear(edit self, sentence: Sentence, fixtures: [Fixture]) {
+  claim @verdicts == with_sentence(old @verdicts, sentence, fixtures)
+
   // Nonsense is marked as such, and moves nothing.
   claim if sentence.reading is :nonsense(flaw) {
     @verdicts == old @verdicts + [:ignored(sentence.tokens, flaw)]
@@ -29,7 +31,9 @@ pub fn Servants.hear(edit self, sentence: Sentence, fixtures: [Fixture]) {
 
   match sentence.reading {
     :nonsense(flaw) => @verdicts.push(:ignored(sentence.tokens, flaw))
-    :order(order) => for passage in passages_of(order) {
+    :order(order) => for at, passage in passages_of(order) {
+      invariant @verdicts == with_clauses(old @verdicts, order, at, fixtures)
+
       is_due = @is_due(passage.clause, fixtures)
       @verdicts.push(if is_due { :obeyed(passage) } else { :waiting(passage) })
     }
@@ -82,6 +86,8 @@ pub fn Servants.let_pass(self, fixture: Fixture) -> Bool {
 }
 
 fn Servants.is_due(self, clause: Clause, fixtures: [Fixture]) -> Bool {
+  claim result == is_met(clause, @verdicts, fixtures)
+
   proviso = clause.proviso else return true
   match proviso.condition {
     :at_no_time => false

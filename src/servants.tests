@@ -49,6 +49,26 @@ test "raising opens a gate and bars a bridge" {
 
 expect cleared("OPEN GUARDS AND DISMISS DOORS") == ""
 
+// For each verb, the red things that it clears, and those that it leaves clear if all were before.
+const effects: List<(Text, Text, Text)> = [
+  ("OPEN", "doors gates", "doors gates bridges guards hounds"),
+  ("SHUT", "", "bridges guards hounds"),
+  ("LOWER", "bridges", "doors bridges guards hounds"),
+  ("RAISE", "gates", "doors gates guards hounds"),
+  ("DISMISS", "guards hounds", "doors gates bridges guards hounds"),
+  ("SUMMON", "", "doors gates bridges"),
+]
+
+test "each verb does just its own work, on every noun" {
+  (verb, from_barred, from_clear) = effects[each(0..Verb.all.size)]
+  command = "{verb} RED DOORS AND GATES AND BRIDGES AND GUARDS AND HOUNDS AND BELLS"
+  clear_all = "OPEN RED DOORS AND GATES. LOWER RED BRIDGES. DISMISS RED GUARDS AND HOUNDS."
+  expect cleared(command) == all_red(from_barred)
+  expect cleared("{clear_all} {command}") == all_red(from_clear)
+}
+
+fn all_red(nouns: Str) -> Text { nouns.words().map(noun => "red {noun}").join(", ") }
+
 test "a bell rings while it's stood on" {
   line = "OPEN RED DOORS, AND LOWER RED BRIDGES IF BELLS RING"
   expect cleared(line, [red(:bells), red(:doors, true)]) == "red doors"
@@ -62,6 +82,17 @@ test "a guard watches until he's dismissed, or kept from his post" {
   expect cleared(line, [red(:guards, true)]) == "red doors"
   expect cleared("DISMISS RED GUARDS. {line}", [red(:guards)]) == "red doors, red guards"
   expect cleared("{line}. DISMISS RED GUARDS", [red(:guards)]) == "red guards"
+}
+
+test "one guard is enough to watch, whatever has become of the others" {
+  line = "OPEN RED DOORS UNLESS GUARDS WATCH"
+  blue_guard = Fixture { thing: Thing { noun: :guards, color: :blue }, is_occupied: false }
+  expect cleared(line, [red(:guards, true), red(:guards)]) == ""
+  expect cleared(line, [red(:guards), red(:guards, true)]) == ""
+  expect cleared(line, [red(:guards, true), blue_guard]) == ""
+  expect cleared("DISMISS RED GUARDS. {line}", [red(:guards), blue_guard]) == "red guards"
+  expect cleared("OPEN RED DOORS UNLESS RED GUARDS WATCH", [blue_guard, red(:hounds)])
+    == "red doors"
 }
 
 test "each clause and each piece of nonsense gets a verdict, in order" {
