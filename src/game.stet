@@ -1,7 +1,10 @@
 // Play in one room: walking, rolling blots, and taking moves back.
+part arrangement
+
 import ./room { Blot, Printed, Room, Spot, Tile }
-import ./sentences { Mark, Marked, sentences_of }
-import ./servants { Fixture, Servants }
+import ./sentences { Mark, Marked, Sentence, cut_at_periods, sentences_of }
+import ./servants { Fixture, Servants, verdicts_on }
+import ./words { Token }
 
 pub table Direction | across: Int | down: Int {
   north             | 0           | -1
@@ -59,32 +62,79 @@ fn start_of(room: Room) -> Position { Position { apprentice: room.entrance, blot
 pub fn Game.is_won(self) -> Bool { @room.tile_at(@now.apprentice) is :stairs }
 
 pub fn Game.mark_at(self, spot: Spot) -> Mark? {
+  claim every mark: Mark { (result == mark) == @now.blots.has(Blot { at: spot, mark }) }
+
   @now.blots.first_where(blot => blot.at == spot)?.mark
 }
 
 // Has the servants read the floor as it is now. Nothing is kept from one reading to the next.
 pub fn Game.servants(self) -> Servants {
+  claim result.verdicts == verdicts_on(@sentences(), @fixtures().map(((_, fixture)) => fixture))
+
   fixtures = @fixtures().map(((_, fixture)) => fixture)
+  sentences = @sentences()
   var servants = Servants()
-  for line in @room.lines {
-    for sentence in sentences_of(line.map(printed => @marked(printed))) {
-      servants.hear(sentence, fixtures)
-    }
+  for at, sentence in sentences {
+    invariant servants.verdicts == verdicts_on(sentences[..at], fixtures)
+
+    servants.hear(sentence, fixtures)
   }
 
   servants
 }
 
+// Returns the sentences on the floor, in the order that they're read.
+fn Game.sentences(self) -> List<Sentence> {
+  claim result.map(sentence => sentence.tokens) == written_on_floor(@room.lines, @now.blots)
+
+  var sentences = List<Sentence>()
+  for at, line in @room.lines {
+    invariant sentences.map(sentence => sentence.tokens)
+      == written_on_floor(@room.lines[..at], @now.blots)
+
+    prove line.map(printed => @marked(printed))
+      == line.map(printed => as_marked(printed, @now.blots))
+    sentences.append(sentences_of(line.map(printed => @marked(printed))))
+  }
+
+  sentences
+}
+
 fn Game.marked(self, printed: Printed) -> Marked {
+  claim result == as_marked(printed, @now.blots)
+
   mark = if printed.gap_after is some(gap) { @mark_at(gap) } else { none }
   Marked { word: printed.word, mark }
 }
 
 // Returns the room's things, and where each is.
 pub fn Game.fixtures(self) -> List<(Spot, Fixture)> {
+  // Each is really there, and is occupied just when the apprentice or a blot is in its place.
+  claim every (spot, fixture) in result {
+    @room.tile_at(spot) == :thing(fixture.thing) and fixture.is_occupied == is_taken(@now, spot)
+  }
+
+  // None is left out.
+  claim every spot: Spot {
+    if @room.tile_at(spot) is :thing(_) { result.any(each => each.0 == spot) }
+  }
+
   var fixtures = List<(Spot, Fixture)>()
   for row, tiles in @room.tiles {
+    invariant every spot: Spot {
+      if spot.row < row and @room.tile_at(spot) is :thing(_) {
+        fixtures.any(each => each.0 == spot)
+      }
+    }
+
     for column, tile in tiles {
+      invariant every spot: Spot {
+        if (spot.row < row or (spot.row == row and spot.column < column))
+            and @room.tile_at(spot) is :thing(_) {
+          fixtures.any(each => each.0 == spot)
+        }
+      }
+
       :thing(thing) = tile else continue
       spot = Spot { column, row }
       is_occupied = @now.apprentice == spot or @mark_at(spot) is not none

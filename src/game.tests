@@ -1,5 +1,6 @@
 import ./helpers { play }
 import ./servants { Thing }
+import ./words { written }
 
 fn game_in(plan: Str) -> Game { Game(Room.from_plan(plan)) }
 
@@ -36,6 +37,16 @@ test "an order holds from when its mark is rolled in until it's rolled out" {
   expect outcome_of(hall, "h") == :barred(blue_door)
   expect outcome_of(hall, "jkh") == :walked
   expect outcome_of(hall, "jjkkh") == :barred(blue_door)
+}
+
+test "only a blot in a gap is read, and the end of a line ends a sentence" {
+  game = game_in("""
+    @ o.o,  o.
+    OPEN_,DOORS _.SHUT__GATES o.NEVER ##
+    LOWER __BRIDGES o,
+    """)
+  expect game.sentences().map(sentence => written(sentence.tokens))
+    == ["OPEN, DOORS", "SHUT GATES", "NEVER", "LOWER BRIDGES"]
 }
 
 test "the room is won on the stairs, and the apprentice then stays there" {
