@@ -3,7 +3,7 @@ part arrangement
 
 import ./room { Blot, Printed, Room, Spot, Tile }
 import ./sentences { Mark, Marked, Sentence, cut_at_periods, sentences_of }
-import ./servants { Fixture, Servants, verdicts_on }
+import ./servants { Fixture, Servants, Verdict, leave_clear, verdicts_on }
 import ./words { Token }
 
 pub table Direction | across: Int | down: Int {
@@ -53,6 +53,8 @@ fn is_ground(tile: Tile) -> Bool { tile is not :wall | :moat | :letters(_) }
 
 pub fn Game.new(room: Room) -> Game {
   require is_sound(room, start_of(room))
+  claim identical(result.room, room) and result.past.is_empty()
+  claim result.now.apprentice == room.entrance and result.now.blots == room.blots
 
   Game { room, now: start_of(room), past: [] }
 }
@@ -154,13 +156,25 @@ pub fn Game.step(edit self, direction: Direction) -> Outcome {
     identical(self, old self)
   }
 
+  // A step is refused only if something is in its way, or the apprentice has reached the stairs.
+  spec has_left = (old @room).tile_at(old @now.apprentice) is :stairs
+  spec verdicts = (old self).servants().verdicts
+  spec first = next_to(old @now.apprentice, direction)
+  spec second = next_to(first, direction)
+  claim (result is :walked) == (not has_left and is_free(first, old self, verdicts))
+  claim (result is :rolled(_))
+    == (not has_left
+      and (old @now.blots).any(blot => blot.at == first)
+      and is_free(second, old self, verdicts)
+      and @room.tile_at(second) is not :stairs)
+
   // Only a blot that's pushed moves, and it goes one square.
   claim every i, blot in old @now.blots {
     @now.blots[i].at
       == if blot.at == @now.apprentice { next_to(blot.at, direction) } else { blot.at }
   }
 
-  // Nothing gets into a door, a gate or a guard's place that the servants haven't cleared.
+  // Nothing gets into an empty door, gate or post that the servants haven't cleared.
   claim every spot: Spot {
     if is_taken(@now, spot)
         and not is_taken(old @now, spot)
@@ -187,6 +201,12 @@ pub fn Game.step(edit self, direction: Direction) -> Outcome {
   blots[index].at = beyond
   @move_to(Position { apprentice: ahead, blots })
   :rolled(@now.blots[index])
+}
+
+spec fn is_free(spot: Spot, game: Game, verdicts: [Verdict]) -> Bool {
+  if is_taken(game.now, spot) { return false }
+  :thing(thing) = game.room.tile_at(spot) else return is_ground(game.room.tile_at(spot))
+  thing.noun == :bells or leave_clear(verdicts, thing)
 }
 
 spec fn is_taken(position: Position, spot: Spot) -> Bool {

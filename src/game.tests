@@ -56,6 +56,21 @@ test "the room is won on the stairs, and the apprentice then stays there" {
   expect play(edit game, "hl") == :already_left and game.is_won()
 }
 
+test "whatever has been cleared lets both the apprentice and a blot through" {
+  orders =
+    "OPEN__DOORS __AND __GATES __AND __LOWER __BRIDGES __AND __DISMISS __GUARDS__AND __HOUNDS"
+  thing = each("d", "g", "b", "m", "h", "e") + each("r", "b")
+  expect outcome_of("{orders}\n@ {thing}", "l") == :walked
+  expect outcome_of("{orders}\n@ o,{thing}", "l") is :rolled(_)
+}
+
+test "the apprentice can follow a blot into a door that only the blot is holding open" {
+  start = Room.from_plan("@ db    ")
+  var game = Game(Room { ..start, blots: [Blot { at: Spot { column: 1, row: 0 }, mark: :comma }] })
+  expect play(edit game, "l") is :rolled(_) and game.room.tile_at(game.now.apprentice) == blue_door
+  expect play(edit game, "lh") == :barred(blue_door)
+}
+
 test "a door is held open by whatever stands in it" {
   var game = game_in("""
     ##################@ ##
