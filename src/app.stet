@@ -15,12 +15,32 @@ pub type App {
   // What came of the last key.
   pub readonly notice: Text = "",
 }
+  // The words and walls that are played with are those of the room's plan.
+  claim identical(@game.room, chambers[@number].room)
+
+  // A room is ticked off when the apprentice stands on its stairs, and then stays so.
+  claim every method {
+    every number: RoomNumber {
+      if @finished.has(number) != (old @finished).has(number) {
+        number == @number and @game.is_won() and @finished.has(number)
+      }
+    }
+  }
+
+  // The moves made in a room are forgotten only on leaving it, or from its stairs.
+  claim every method except [undo] {
+    if @number == old @number and not (old @game).is_won() {
+      (old @game.past).is_prefix_of(@game.past)
+    }
+  }
 
 pub fn App.new() -> App { App { number: 0, game: Game(chambers[0].room) } }
 
 pub fn App.chamber(self) -> read Chamber { chambers[@number] }
 
 pub fn App.step(edit self, direction: Direction) {
+  claim if @game.is_won() { @finished.has(@number) }
+
   before = narration.active_things(@game)
   outcome = @game.step(direction)
   if @game.is_won() {
