@@ -34,3 +34,41 @@ test "without its brackets, a reading is the sentence that was read" (order: Ord
   for sign in ["[", "]", "(", ")", "."] { plain = plain.replace(sign, "") }
   expect grammar.read_order(tokens_of(plain)) == order
 }
+
+test "a color stands inside its round brackets, whichever it is" {
+  expect shown("OPEN BLUE DOORS") == "[OPEN (BLUE DOORS)]."
+  expect shown("SHUT BLUE DOORS AND GATES, AND RED GATES, AND DOORS")
+    == "[SHUT (BLUE DOORS AND GATES), AND (RED GATES), AND (DOORS)]."
+}
+
+// Returns what each pair of these brackets encloses, and checks that they do come in pairs.
+fn enclosed(text: Str, opening: Str, closing: Str) -> List<Text> {
+  parts = text.split_text(opening).list()
+  expect parts[0].count(closing) == 0 and parts[1..].all(part => part.count(closing) == 1)
+  parts[1..].map(part => "{part.cut_text(closing).0}")
+}
+
+// Returns the group that some words make, when they're read with nothing else around them.
+fn group_in(words: Str) -> Group {
+  [clause] = grammar.read_order(tokens_of("OPEN {words}")) else panic("{words} has two clauses")
+  expect clause.proviso is none and clause.commands.size == 1
+  expect clause.commands[0].groups.size == 1
+  clause.commands[0].groups[0]
+}
+
+test "each [ ] holds just one whole clause, and each ( ) one whole group" (order: Order) {
+  clauses = enclosed(bracketed(order), "[", "]")
+  expect clauses.size == order.size
+  for at, text in clauses {
+    expect grammar.read_order(tokens_of(text.replace("(", "").replace(")", ""))) == [order[at]]
+    expect enclosed(text, "(", ")").map(words => group_in(words))
+      == order[at].commands.flat_map(command => command.groups)
+  }
+}
+
+test "a phrase is colored just when it's a group with that color" (order: Order) {
+  for phrase in phrases_of(order) {
+    expect phrase.color
+      == enclosed(phrase.text, "(", ")").first().map(words => group_in(words))?.color
+  }
+}
