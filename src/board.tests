@@ -1,5 +1,6 @@
-import ./helpers { play }
-import ./room { Room }
+import ./castle { chambers }
+import ./helpers { play, solutions }
+import ./room { Blot, Room }
 
 fn drawn(game: Game, size: (Int, Int)) -> Frame {
   var frame = Frame.new(size)
@@ -35,6 +36,66 @@ test "a door is drawn solid only while it bars the way" {
   expect is_door_solid(game)
 }
 
+// Returns the two characters that are drawn for each square, in a window that's just large enough.
+fn squares_of(game: Game) -> List<List<Text>> {
+  tiles = game.room.tiles
+  width = tiles[0].size
+  drawn(game, (2 * width, tiles.size)).text().lines().map(line => {
+    chars = line.char_list().map(char => "{char}")
+    List.filled_by(width, at => (chars.get(2 * at) else " ") + (chars.get(2 * at + 1) else " "))
+  })
+}
+
+test "a blot or the apprentice is drawn on whatever it stands on" {
+  ground = each("  ", "dr", "db", "gr", "gb", "br", "bb", "mr", "mb", "hr", "hb", "er", "eb")
+  room = Room.from_plan("@ {ground}##")
+  at = Spot { column: 1, row: 0 }
+  expect squares_of(Game(Room { ..room, blots: [Blot { at, mark: :comma }] }))[0][1] == "●~"
+  expect squares_of(Game(Room { ..room, blots: [Blot { at, mark: :period }] }))[0][1] == "● "
+  expect squares_of(Game(Room { ..room, entrance: at }))[0][..2] == ["· ", "@ "]
+}
+
+test "a thing is drawn as open just when it can be walked into" {
+  (letter, verb, nouns, barred, open) = each(
+    ("d", "OPEN", "DOORS ", "Π", "∩"),
+    ("g", "OPEN", "GATES ", "#", "∩"),
+    ("b", "LOWER ", "BRIDGES ", "/", "="),
+    ("m", "DISMISS ", "GUARDS", "♜", "◦"),
+    ("h", "DISMISS ", "HOUNDS", "♞", "◦"),
+  )
+  var game = Game(Room.from_plan("{letter}b@ {letter}r\n{verb}__RED __{nouns}"))
+  expect squares_of(game)[0][..3] == ["{barred}b", "@ ", "{open}r"]
+  expect play(edit game, "h") is :barred(_) and play(edit game, "l") == :walked
+}
+
+// Checks that the words are where the plan has them, and that the blots drawn are the room's own.
+fn check_picture(game: Game) {
+  var blots = List<Blot>(), apprentices = List<Spot>()
+  for row, squares in squares_of(game) {
+    for column, square in squares {
+      at = Spot { column, row }
+      tile = game.room.tile_at(at)
+      if tile is :letters(letters) { expect square == letters }
+      if square == "@ " { apprentices.push(at) }
+      if square == if tile is :gap { ", " } else { "●~" } { blots.push(Blot { at, mark: :comma }) }
+      if square == if tile is :gap { ". " } else { "● " } { blots.push(Blot { at, mark: :period }) }
+    }
+  }
+
+  expect apprentices == [game.now.apprentice]
+  expect blots == game.now.blots.sorted_by(blot => (blot.at.row, blot.at.column))
+}
+
+test "all the way through each room, every blot is drawn once and the words stay put" {
+  number = each(0..chambers.size)
+  var game = Game(chambers[number].room)
+  check_picture(game)
+  for key in solutions[number].chars {
+    _ = play(edit game, "{key}")
+    check_picture(game)
+  }
+}
+
 // Returns the words of a one-row room that are written in a wanted style.
 fn words_in(plan: Str, is_wanted: fn(Style) -> Bool) -> List<Text> {
   runs = drawn(Game(Room.from_plan(plan)), (plan.size, 1)).runs()[0]
@@ -47,6 +108,8 @@ test "the words on the floor show how they're read" {
     == ["RED", "DOORS", "AND", "GATES"]
   expect words_in("@ OPEN__RED __DOORS _,AND __GATES ", style => style.color == red)
     == ["RED", "DOORS"]
+  expect words_in("@ OPEN__RED __DOORS _,AND __BLUE__GATES ", style => style.color == ink(:blue))
+    == ["BLUE", "GATES"]
 
   line = "@ AND _,AND _.NEVER _,SHUT__DOORS _,AND __OPEN__GATES "
   expect words_in(line, style => style == nonsense) == ["AND", "AND"]
