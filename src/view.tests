@@ -100,12 +100,78 @@ test "a small window keeps the reading and the apprentice" {
   expect screen.contains("[OPEN (RED DOORS), AND (GATES)].") and screen.contains("@")
 }
 
-fn reading_text(verdict: Verdict) -> Text {
-  match verdict {
-    :obeyed(passage) | :waiting(passage) => passage_runs(passage).map(run => run.text).join("")
-    :ignored(tokens, flaw) => "{written(tokens)}  {flaw.reason}"
-  }
+test "the reading runs from the top, as the servants read it" {
+  rows = [
+    "obeyed    [DISMISS (RED GUARDS AND HOUNDS)].",
+    "withheld  [OPEN (DOORS) AND LOWER (BRIDGES) IF BELLS RING].",
+    "nonsense  SUMMON HOUNDS UNLESS GUARDS WATCH OPEN GATES  orders run together",
+  ]
+  screen = screen_after(each("", "?"), room: 12, size: each((80, 24), (79, 24), (80, 21)))
+  expect squeezed(screen).contains(squeezed(rows.join("")))
+  expect screen_after("", room: 12).contains(rows.join("\n"))
 }
+
+// Leaves out the spaces, the line breaks and any scroll bar, so that wrapping makes no difference.
+fn squeezed(text: Str) -> Text { text.replace("┃", "").words().list().join("") }
+
+// Returns the label and the text that each row of the reading ought to have.
+fn reading_of(game: Game) -> List<(Text, Text)> {
+  game.servants().verdicts.map(verdict => match verdict {
+    :obeyed(passage) => ("obeyed", bracketed(passage))
+    :waiting(passage) => ("withheld", bracketed(passage))
+    :ignored(tokens, flaw) => ("nonsense", "{written(tokens)}  {flaw.reason}")
+  })
+}
+
+fn bracketed(passage: Passage) -> Text {
+  bracket_passage(passage).map(phrase => phrase.text).join("")
+}
+
+// Returns whether the screen has every row of the reading, in order, and no other row.
+fn shows_reading(screen: Str, game: Game) -> Bool {
+  reading = reading_of(game)
+  labels = ["obeyed    ", "withheld  ", "nonsense  "]
+  squeezed(screen).contains(squeezed(reading.map(((label, text)) => label + text).join("")))
+    and screen.lines().count(line => labels.any(label => line.trim().starts_with(label)))
+      == reading.size
+}
+
+fn height_of(text: Str, columns: Int) -> Int { tui.wrap([Run { text }], columns).size }
+
+// Returns the rows that the floor page needs for its whole reading and its notice. The title, the
+// keys and the room take one each.
+fn rows_needed(app: App, columns: Int) -> Int {
+  width = min(columns, 80)
+  3
+    + max(height_of(app.notice, width), 1)
+    + reading_of(app.game).sum(((_, text)) => height_of(text, width - 10))
+}
+
+test "the reading is up to date after every key that finishes a room, and every undo" {
+  set_time_limit(120s)
+  number = each(0..chambers.size)
+  size = each((80, 24), (50, 14))
+  var app = App.new()
+  app.enter(number)
+  for key in (solutions[number] + "u".repeat(solutions[number].size)).chars {
+    screen = screen_of(edit app, "{key}", size)
+    expect shows_reading(screen, app.game)
+  }
+
+  expect app.game.past.is_empty() and app.game.now.apprentice == chambers[number].room.entrance
+}
+
+test "the room gives up all but one row before the reading loses anything" {
+  var app = App.new()
+  app.enter(each(0..chambers.size))
+  if each(false, true) { app.give_hint() }
+  columns = each(20, 30, 44, 79, 80, 121)
+  screen = screen_of(edit app, "", (columns, rows_needed(app, columns)))
+  expect shows_reading(screen, app.game) and screen.contains("@")
+}
+
+// Returns the words and commas in some text, without the brackets or anything else.
+fn wording(text: Str) -> List<u8> { text.bytes.filter(byte => byte is 'A'..='Z' | ',') }
 
 test "80 by 24 has space for the whole room and the whole reading, however the blots are placed" {
   set_time_limit(120s)
@@ -120,12 +186,15 @@ test "80 by 24 has space for the whole room and the whole reading, however the b
       })
       .text()
     expect screen.lines().count(line => line.contains("▒▒")) == room.tiles.size
-    expect game.servants().verdicts.all(verdict => screen.contains(reading_text(verdict)))
+    expect shows_reading(screen, game)
+    expect reading_of(game).all(((_, text)) => screen.contains(text))
+    expect wording(screen.lines().filter(line => line.contains("▒▒")).join(""))
+      == wording(reading_of(game).map(((_, text)) => text.replace("AND needs", "")).join(""))
     expect screen.contains("exit") and screen.contains("q quit")
   }
 }
 
-test "no keys crash the game, or hide the apprentice, in a window of any size" (
+test "no keys crash the game, or hide the apprentice or the reading, in a window of any size" (
   room: RoomNumber,
   choices: List<u8>,
   columns: u8,
@@ -136,6 +205,10 @@ test "no keys crash the game, or hide the apprentice, in a window of any size" (
   for choice in choices.first_items(40) {
     frame = session.render((edit provider) => with ui.View = edit provider { show(edit app) })
     if app.page is :floor and columns >= 40 and rows >= 16 { expect frame.text().contains("@") }
+    if app.page is :floor and columns >= 20 and rows >= rows_needed(app, Int(columns)) {
+      expect shows_reading(frame.text(), app.game)
+    }
+
     events = session.active_events()
     if not session.has_quit() { session.send_event(events[choice % events.size]) }
   }
