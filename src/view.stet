@@ -16,6 +16,9 @@ const margin_width = 10
 // In a shorter window than this, the story and the legend give way to the room and its reading.
 const full_height = 22
 
+// In a narrower window than this, a margin would leave the reading little space or none.
+const min_width_for_margin = 2 * margin_width
+
 const heading = Style { bold: true }
 const news = Style { color: :cyan, bold: true }
 const quiet = Style { dim: true }
@@ -60,8 +63,8 @@ pub fn show(edit app: App) {
   ui.with_size((columns, rows) => {
     ui.column(height: :fill, padding: (max(columns - page_width, 0) / 2, 0), () => {
       match app.page {
-        :floor => floor_page(edit app, is_roomy: columns >= page_width and rows >= full_height)
-        :handbook => handbook_page(edit app)
+        :floor => floor_page(edit app, columns, rows)
+        :handbook => handbook_page(edit app, columns)
         :plan(selected) => plan_page(edit app, selected)
         :ending => ending_page(edit app)
       }
@@ -71,8 +74,8 @@ pub fn show(edit app: App) {
   if ui.is_pressed(:char('q')) { ui.quit() }
 }
 
-fn floor_page(edit app: App, is_roomy: Bool) {
-  draw_floor(app.number, app.game, app.notice, is_roomy)
+fn floor_page(edit app: App, columns: Int, rows: Int) {
+  draw_floor(app.number, app.game, app.notice, columns, rows)
 
   for direction in Direction.all {
     for key in keys_for(direction) {
@@ -88,7 +91,8 @@ fn floor_page(edit app: App, is_roomy: Bool) {
   if ui.is_pressed(:char('m')) { app.page = :plan(app.number) }
 }
 
-fn draw_floor(number: RoomNumber, game: Game, notice: Str, is_roomy: Bool) {
+fn draw_floor(number: RoomNumber, game: Game, notice: Str, columns: Int, rows: Int) {
+  is_roomy = columns >= page_width and rows >= full_height
   title(chambers[number].name, "room {number + 1} of {chambers.size}")
   if is_roomy { ui.text(chambers[number].story) }
 
@@ -103,7 +107,7 @@ fn draw_floor(number: RoomNumber, game: Game, notice: Str, is_roomy: Bool) {
 
   // An empty notice keeps its row, so that the reading doesn't jump.
   ui.text(if notice.is_empty() { " " } else { notice }, style: news, align: :center)
-  for verdict in game.servants().verdicts { verdict_row(verdict) }
+  for verdict in game.servants().verdicts { verdict_row(verdict, columns) }
   ui.spacer()
   key_line([
     ("?", "rules"),
@@ -117,10 +121,10 @@ fn draw_floor(number: RoomNumber, game: Game, notice: Str, is_roomy: Bool) {
 }
 
 // This page scrolls, so the whole reading can be seen here in a window that's too small for it.
-fn handbook_page(edit app: App) {
+fn handbook_page(edit app: App, columns: Int) {
   title("The servants' handbook", app.chamber().name)
   ui.scroll("handbook", () => {
-    for verdict in app.game.servants().verdicts { verdict_row(verdict) }
+    for verdict in app.game.servants().verdicts { verdict_row(verdict, columns) }
     ui.label("")
     for (topic, rule) in handbook {
       ui.row(() => {
@@ -184,7 +188,7 @@ fn key_line(keys: [(Str, Str)]) {
   ui.styled_text(runs, wraps: false)
 }
 
-fn verdict_row(verdict: Verdict) {
+fn verdict_row(verdict: Verdict, columns: Int) {
   (label, color, runs): (Str, tui.Color, List<Run>) = match verdict {
     :obeyed(passage) => ("obeyed", :green, passage_runs(passage))
     :waiting(passage) => ("withheld", :yellow, passage_runs(passage))
@@ -198,8 +202,13 @@ fn verdict_row(verdict: Verdict) {
     )
   }
 
+  style = Style { color, bold: true }
+  if columns < min_width_for_margin {
+    return ui.styled_text([Run { text: "{label} ", style }] + runs)
+  }
+
   ui.row(() => {
-    ui.label(label, style: Style { color, bold: true }, width: :fixed(margin_width))
+    ui.label(label, style, width: :fixed(margin_width))
     ui.styled_text(runs, width: :fill)
   })
 }

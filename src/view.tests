@@ -170,6 +170,23 @@ test "the room gives up all but one row before the reading loses anything" {
   expect shows_reading(screen, app.game) and screen.contains("@")
 }
 
+test "however narrow the window, the handbook scrolls through the whole reading" {
+  var app = App.new()
+  app.enter(12)
+  app.page = :handbook
+  reading = squeezed(reading_of(app.game).map(((label, text)) => label + text).join(""))
+
+  // The title and the keys leave one row for the page.
+  var session = ui.Session.new((each(2, 5, 9, 10, 11, 12, 19, 20, 21, 80), 3)), seen = ""
+  for _ in 0..2 * reading.size {
+    frame = session.render((edit provider) => with ui.View = edit provider { show(edit app) })
+    seen.add(squeezed(frame.text().lines()[1]))
+    session.send_keys(down)
+  }
+
+  expect seen.starts_with(reading)
+}
+
 // Returns the words and commas in some text, without the brackets or anything else.
 fn wording(text: Str) -> List<u8> { text.bytes.filter(byte => byte is 'A'..='Z' | ',') }
 
@@ -182,7 +199,7 @@ test "80 by 24 has space for the whole room and the whole reading, however the b
     var session = ui.Session.new((80, 24))
     screen = session
       .render((edit provider) => with ui.View = edit provider {
-        draw_floor(number, game, "", is_roomy: true)
+        draw_floor(number, game, "", columns: 80, rows: 24)
       })
       .text()
     expect screen.lines().count(line => line.contains("▒▒")) == room.tiles.size
