@@ -1,3 +1,5 @@
+import ./words { vocabulary }
+
 fn spot(column: Int, row: Int) -> Spot { Spot { column, row } }
 
 const plan = """
@@ -42,4 +44,47 @@ test "a mistake in a plan is refused" {
   expect Room.from_plan("@ OPEN__DRAGONS ") fails :unknown_word("DRAGONS")
   expect Room.from_plan(each("@ __OPEN", "@ OPEN__", "@ OPEN____DOORS ")) fails :stray_gap(_)
   expect Room.from_plan(each("####", "@ @ ")) fails :not_one_entrance
+}
+
+// A word of the vocabulary, and what comes after it in a row.
+data Step { choice: u8, after: Separator }
+
+table Separator | square: Str | mark: Mark? {
+  empty_gap     | "__"        | none
+  comma         | "_,"        | :comma
+  period        | "_."        | :period
+  floor         | "  "        | none
+  wall          | "##"        | none
+}
+
+test "any rows of words are read back in order, each with its own gap and mark" (
+  rows: List<List<Step>>,
+) {
+  var drawing = "@ ", printed = List<Printed>(), blots = List<Blot>()
+  for above, steps in rows {
+    var text = "##"
+    for at, step in steps {
+      word = vocabulary[step.choice % vocabulary.size]
+      after: Separator = if at == steps.size - 1 { :wall } else { step.after }
+      start = spot(text.size / 2, above + 1)
+      text.add(word.spelling().pad_end(word.spelling().size.round_up(2)))
+      end = spot(text.size / 2, above + 1)
+      text.add(after.square)
+      printed.push(Printed {
+        word,
+        start,
+        gap_after: if after is :floor | :wall { none } else { end },
+      })
+
+      if after.mark is some(mark) { blots.push(Blot { at: end, mark }) }
+    }
+
+    drawing.add("\n{text}")
+  }
+
+  room = Room.from_plan(drawing)
+  expect room.lines.flat_map(line => line) == printed and room.blots == blots
+  for line in room.lines {
+    expect line.find_where(each => each.gap_after is none) == line.size - 1
+  }
 }
