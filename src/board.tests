@@ -122,6 +122,33 @@ test "the apprentice is in sight in any window" {
   expect drawn(game, (each(1..16), each(1..6))).text().contains("@")
 }
 
+// Returns each character that's drawn, by how far it is from the apprentice.
+fn around_apprentice(game: Game, size: (Int, Int)) -> Map<(Int, Int), Char> {
+  rows = drawn(game, size).text().lines().map(line => line.char_list())
+  top = rows.find_where(chars => chars.has('@')) else panic("the apprentice isn't drawn")
+  left = rows[top].find('@') else panic("that row has the apprentice")
+  var found = Map<(Int, Int), Char>()
+  for row, chars in rows {
+    for column, char in chars {
+      if char != ' ' { found[(column - left, row - top)] = char }
+    }
+  }
+
+  found
+}
+
+test "when the room scrolls, its words and blots keep their places in it" {
+  number = each(0..chambers.size)
+  var game = Game(chambers[number].room)
+  for keys in solutions[number].bytes.chunks(10) {
+    _ = play(edit game, keys.utf8_lossy())
+    whole = around_apprentice(game, (80, 14))
+    for size in [(31, 14), (80, 4), (20, 5)] {
+      expect around_apprentice(game, size).all((offset, char) => whole.get(offset) == char)
+    }
+  }
+}
+
 test "the legend names only what's in the room" {
   expect legend(Game(Room.from_plan("@ o.erdb>>"))).map(run => run.text).join("")
     == "● period  Π door  Ω bell  ▄█ exit"
