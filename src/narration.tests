@@ -39,4 +39,15 @@ test "a blot that can't roll says why" {
   expect story_of("@ o,~~", [:east]) == ["The blot shrinks from the water."]
   expect story_of("@ o,hr", [:east]) == ["The red hound growls."]
   expect story_of("@ o,o,", [:east]) == ["You can roll only one blot at a time."]
+  expect story_of("@ o,>>", [:east]) == ["Blots can't climb stairs."]
+  expect story_of("@ o,NEVER ", [:east]) == ["Words never move. Aim for a gap between them."]
+  expect story_of("@ o,##", [:east]) == ["The blot can't roll any farther that way."]
+}
+
+test "an apprentice who's stopped is told by what, unless it's a wall" {
+  expect story_of("@ db", [:east]) == ["The blue door is shut."]
+  expect story_of("@ gr", [:east]) == ["The red gate is shut."]
+  expect story_of("@ bb", [:east]) == ["The blue bridge is up."]
+  expect story_of("@ ~~", [:east]) == ["Apprentices can't swim."]
+  expect story_of("@ ##", [:east]) == [""]
 }

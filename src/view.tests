@@ -48,6 +48,7 @@ test "a command whose condition is false is shown as withheld" {
 
 test "u takes a move back, and r starts the room again" {
   expect screen_after(to_the_comma + "ju").contains("DOORS , AND")
+  expect screen_after(to_the_comma + "j\x7f") == screen_after(to_the_comma + "ju")
   expect screen_after(to_the_comma + "r").contains("DOORS __AND")
   expect screen_after(to_the_comma + "ru").contains("DOORS , AND")
 }
