@@ -76,11 +76,7 @@ pub fn Game.servants(self) -> Servants {
   fixtures = @fixtures().map(((_, fixture)) => fixture)
   sentences = @sentences()
   var servants = Servants()
-  for at, sentence in sentences {
-    invariant servants.verdicts == verdicts_on(sentences[..at], fixtures)
-
-    servants.hear(sentence, fixtures)
-  }
+  for sentence in sentences { servants.hear(sentence, fixtures) }
 
   servants
 }
@@ -90,10 +86,7 @@ fn Game.sentences(self) -> List<Sentence> {
   claim result.map(sentence => sentence.tokens) == written_on_floor(@room.lines, @now.blots)
 
   var sentences = List<Sentence>()
-  for at, line in @room.lines {
-    invariant sentences.map(sentence => sentence.tokens)
-      == written_on_floor(@room.lines[..at], @now.blots)
-
+  for line in @room.lines {
     prove line.map(printed => @marked(printed))
       == line.map(printed => as_marked(printed, @now.blots))
     sentences.append(sentences_of(line.map(printed => @marked(printed))))
@@ -123,12 +116,6 @@ pub fn Game.fixtures(self) -> List<(Spot, Fixture)> {
 
   var fixtures = List<(Spot, Fixture)>()
   for row, tiles in @room.tiles {
-    invariant every spot: Spot {
-      if spot.row < row and @room.tile_at(spot) is :thing(_) {
-        fixtures.any(each => each.0 == spot)
-      }
-    }
-
     for column, tile in tiles {
       invariant every spot: Spot {
         if (spot.row < row or (spot.row == row and spot.column < column))

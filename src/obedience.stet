@@ -112,7 +112,6 @@ proof fn last_ruling_wins(verdicts: [Verdict], thing: Thing) {
   if verdicts.last() is some(last) {
     earlier = verdicts[..verdicts.size - 1]
     last_ruling_wins(earlier, thing)
-    prove verdicts == earlier + [last]
     if last is :obeyed(passage) {
       last_effect_wins(passage.clause.commands, thing, leave_clear(earlier, thing))
     }
@@ -126,6 +125,5 @@ proof fn last_effect_wins(commands: [Command], thing: Thing, was_clear: Bool) {
   if commands.last() is some(last) {
     earlier = commands[..commands.size - 1]
     last_effect_wins(earlier, thing, was_clear)
-    prove commands == earlier + [last]
   }
 }
