@@ -32,7 +32,7 @@ SPEC.md is a short brief, so these were decided here. The owner may want otherwi
 - A condition sees the room as the clauses above it have left it. One bell or guard is enough.
 - A bell rings while the apprentice or a blot stands on it.
 - Nothing closes or comes back while the apprentice or a blot is in its place. A guard who's kept
-  from his post that way doesn't watch.
+  from his post that way doesn't watch, though the others still do.
 - Words are solid. Blots are pushed one at a time, never pulled, and won't go onto the stairs.
 - A restart can be undone. Leaving a room forgets the moves that were made in it.
 - The stairs lead to the next room that's unfinished, or to the ending once there's none.
