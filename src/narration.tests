@@ -35,6 +35,12 @@ test "a bell is announced, with what it sets off" {
   ]
 }
 
+test "a bridge is said to go up when the apprentice leaves it, and not before" {
+  plan = "LOWER __BRIDGES __IF__BELLS __RING\n@ erbb  "
+  expect story_of(plan, [:east, :east, :east])
+    == ["Red bells ring. Blue bridges come down.", "Red bells fall silent.", "Blue bridges go up."]
+}
+
 test "a blot that can't roll says why" {
   expect story_of("@ o,~~", [:east]) == ["The blot shrinks from the water."]
   expect story_of("@ o,hr", [:east]) == ["The red hound growls."]
