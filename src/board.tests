@@ -1,12 +1,6 @@
 import ./castle { chambers }
-import ./helpers { play, solutions }
+import ./helpers { drawn, play, solutions, squares_of }
 import ./room { Blot, Room }
-
-fn drawn(game: Game, size: (Int, Int)) -> Frame {
-  var frame = Frame.new(size)
-  draw(edit frame, game)
-  frame
-}
 
 const cell = """
   ####@ ########
@@ -34,16 +28,6 @@ test "a door is drawn solid only while it bars the way" {
   expect not is_door_solid(game)
   _ = play(edit game, "j")
   expect is_door_solid(game)
-}
-
-// Returns the two characters that are drawn for each square, in a window that's just large enough.
-fn squares_of(game: Game) -> List<List<Text>> {
-  tiles = game.room.tiles
-  width = tiles[0].size
-  drawn(game, (2 * width, tiles.size)).text().lines().map(line => {
-    chars = line.char_list().map(char => "{char}")
-    List.filled_by(width, at => (chars.get(2 * at) else " ") + (chars.get(2 * at + 1) else " "))
-  })
 }
 
 test "a blot or the apprentice is drawn on whatever it stands on" {

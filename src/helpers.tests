@@ -1,3 +1,5 @@
+import extra/tui { Frame }
+import ./board
 import ./game { Direction, Game, Outcome }
 import ./room { Blot, Room }
 import ./sentences { Marked, Sentence, sentences_of }
@@ -34,7 +36,7 @@ pub fn play(edit game: Game, keys: Str) -> Outcome? {
   outcome
 }
 
-fn direction_for(key: Char) -> Direction {
+pub fn direction_for(key: Char) -> Direction {
   match key {
     'h' => :west
     'j' => :south
@@ -42,6 +44,22 @@ fn direction_for(key: Char) -> Direction {
     'l' => :east
     else => panic("{key} isn't a direction")
   }
+}
+
+pub fn drawn(game: Game, size: (Int, Int)) -> Frame {
+  var frame = Frame.new(size)
+  board.draw(edit frame, game)
+  frame
+}
+
+// Returns the two characters that are drawn for each square, in a window that's just large enough.
+pub fn squares_of(game: Game) -> List<List<Text>> {
+  tiles = game.room.tiles
+  width = tiles[0].size
+  drawn(game, (2 * width, tiles.size)).text().lines().map(line => {
+    chars = line.char_list().map(char => "{char}")
+    List.filled_by(width, at => (chars.get(2 * at) else " ") + (chars.get(2 * at + 1) else " "))
+  })
 }
 
 // The keys that finish each room of the castle.

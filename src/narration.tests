@@ -1,4 +1,6 @@
+import ./castle { chambers }
 import ./game { Direction }
+import ./helpers { direction_for, solutions, squares_of }
 import ./room { Room }
 
 // Returns what's said of each step.
@@ -56,4 +58,71 @@ test "an apprentice who's stopped is told by what, unless it's a wall" {
   expect story_of("@ bb", [:east]) == ["The blue bridge is up."]
   expect story_of("@ ~~", [:east]) == ["Apprentices can't swim."]
   expect story_of("@ ##", [:east]) == [""]
+}
+
+// Each thing's sign on the board, and what's said when that sign goes and when it comes back.
+table Sign | noun: Noun | symbol: Str | gone: Str   | back: Str {
+  door     | :doors     | "Π"         | "open"      | "shut"
+  gate     | :gates     | "#"         | "open"      | "shut"
+  bridge   | :bridges   | "/"         | "come down" | "go up"
+  guard    | :guards    | "♜"         | "leave"     | "return"
+  hound    | :hounds    | "♞"         | "leave"     | "return"
+  bell     | :bells     | "Ω"         | "ring"      | "fall silent"
+}
+
+// Returns whether the first picture has this text in a square where the second doesn't.
+fn has_extra(picture: [List<Text>], other: [List<Text>], text: Str) -> Bool {
+  any row, squares in picture {
+    any column, square in squares { square == text and other[row][column] != text }
+  }
+}
+
+fn says(notice: Str, color: Color, noun: Noun, deed: Str) -> Bool {
+  sentences = notice.lower_ascii().replace("!", ".").split('.').map(sentence => "{sentence.trim()}")
+  sentences.has("{color.name} {noun.name} {deed}") or sentences.has("{noun.name} {deed}")
+}
+
+// Takes these steps, and compares what's said of each with the board before it and after it.
+fn check_story(room: Room, steps: [Direction]) {
+  var game = Game(room), was = squares_of(game)
+  for direction in steps {
+    before = active_things(game)
+    outcome = game.step(direction)
+    notice = narrate(outcome, game, before)
+    now = squares_of(game)
+    for sign in Sign.all {
+      for color in Color.all {
+        text = "{sign.symbol}{color.name[..1]}"
+        expect says(notice, color, sign.noun, sign.gone) == has_extra(was, now, text)
+        expect says(notice, color, sign.noun, sign.back) == has_extra(now, was, text)
+      }
+    }
+
+    was = now
+  }
+}
+
+test "all the way through each room, what's said to change is just what's seen to change" {
+  number = each(0..chambers.size)
+  check_story(chambers[number].room, solutions[number].char_list().map(key => direction_for(key)))
+}
+
+const yard_squares: List<Text> = [
+  "  ", "o,", "er", "eb", "dr", "db", "gr", "gb", "br", "bb", "mr", "mb", "hr", "hb",
+]
+
+test "among any things, what's said to change is just what's seen to change" (
+  choices: [u8; 7],
+  steps: List<Direction>,
+) {
+  yard = choices.map(choice => yard_squares[choice % yard_squares.size])
+  plan = """
+    OPEN__DOORS __AND __GATES __IF__RED __BELLS __RING
+    LOWER __BRIDGES __UNLESS__BLUE__BELLS __RING
+    DISMISS __GUARDS__AND __HOUNDS__IF__BELLS __RING
+    {yard[..3].join("")}
+    {yard[3]}@ er
+    {yard[4..].join("")}
+    """
+  check_story(Room.from_plan(plan), steps.first_items(40))
 }
