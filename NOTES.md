@@ -33,6 +33,8 @@ SPEC.md is a short brief, so these were decided here. The owner may want otherwi
 - A bell rings while the apprentice or a blot stands on it.
 - Nothing closes or comes back while the apprentice or a blot is in its place. A guard who's kept
   from his post that way doesn't watch, though the others still do.
+- A step's notice tells of what really changed, so a door that's held open is said to shut only once
+  it's left empty. "Blue gates shut" means that at least one did.
 - Words are solid. Blots are pushed one at a time, never pulled, and won't go onto the stairs.
 - A restart can be undone. Leaving a room forgets the moves that were made in it.
 - The stairs lead to the next room that's unfinished, or to the ending once there's none.

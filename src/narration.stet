@@ -1,6 +1,6 @@
 // Says in words what a step did.
 import ./game { Game, Outcome }
-import ./room { Tile }
+import ./room { Spot, Tile }
 import ./servants { Thing }
 import ./words { Color, Noun }
 
@@ -16,23 +16,19 @@ table doing(noun: Noun, is_active: Bool) -> Str {
   :bells             | false => "fall silent"
 }
 
-// Returns the things in the room that have been ordered out of the way, and the bells that ring.
-pub fn active_things(game: Game) -> List<Thing> {
+// Returns each thing that's out of the way and each bell that rings, with its place. A door that's
+// held open is out of the way, whatever its orders are.
+pub fn active_things(game: Game) -> List<(Spot, Thing)> {
   servants = game.servants()
-  game.fixtures().filter_map(((_, fixture)) => {
+  game.fixtures().filter_map(((spot, fixture)) => {
     thing = fixture.thing
-    is_active = if thing.noun == :bells {
-      fixture.is_occupied
-    } else {
-      servants.have_cleared(thing)
-    }
-
-    if is_active { thing } else { none }
+    is_active = if thing.noun == :bells { fixture.is_occupied } else { servants.let_pass(fixture) }
+    if is_active { (spot, thing) } else { none }
   })
 }
 
 // `before` is what `active_things` returned before the step. A plain walk gets no comment.
-pub fn narrate(outcome: Outcome, game: Game, before: [Thing]) -> Text {
+pub fn narrate(outcome: Outcome, game: Game, before: [(Spot, Thing)]) -> Text {
   var told = List<Text>()
   match outcome {
     :barred(:thing(thing)) | :stuck(:thing(thing)) => told.push(in_the_way(thing))
@@ -48,8 +44,8 @@ pub fn narrate(outcome: Outcome, game: Game, before: [Thing]) -> Text {
   }
 
   now = active_things(game)
-  started = now.filter(thing => not before.has(thing))
-  stopped = before.filter(thing => not now.has(thing))
+  started = now.filter(each => not before.has(each)).map(((_, thing)) => thing)
+  stopped = before.filter(each => not now.has(each)).map(((_, thing)) => thing)
 
   // Bells come first, since they set off the rest.
   for noun in Noun.all.sorted_by(each => each != :bells) {
