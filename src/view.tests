@@ -53,6 +53,10 @@ test "u takes a move back, and r starts the room again" {
   expect screen_after(to_the_comma + "ru").contains("DOORS , AND")
 }
 
+test "Backspace takes a move back on a terminal that sends it as Ctrl-H" {
+  expect screen_after(to_the_comma + "j\x08").contains("DOORS , AND")
+}
+
 test "Enter goes on to the next room, but only from the stairs" {
   expect screen_after("\r").contains("The Gatehouse")
   expect screen_after(solutions[0]).contains("Press Enter")
