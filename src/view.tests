@@ -57,6 +57,21 @@ test "Backspace takes a move back on a terminal that sends it as Ctrl-H" {
   expect screen_after(to_the_comma + "j\x08").contains("DOORS , AND")
 }
 
+// Each key that terminals send in more than one way, and a letter that does the same.
+const key_codes: List<(Text, List<Text>)> = [
+  ("k", ["\x1b[A", "\x1bOA"]),
+  ("j", ["\x1b[B", "\x1bOB"]),
+  ("l", ["\x1b[C", "\x1bOC"]),
+  ("h", ["\x1b[D", "\x1bOD"]),
+  ("u", ["\x7f", "\x08"]),
+]
+
+test "a key makes its move however the terminal sends it" {
+  (letter, codes) = key_codes[each(0..key_codes.size)]
+  expect screen_after("ll" + letter) != screen_after("ll")
+  expect screen_after("ll" + each(codes)) == screen_after("ll" + letter)
+}
+
 test "Enter goes on to the next room, but only from the stairs" {
   expect screen_after("\r").contains("The Gatehouse")
   expect screen_after(solutions[0]).contains("Press Enter")
