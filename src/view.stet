@@ -83,12 +83,17 @@ fn floor_page(edit app: App, columns: Int, rows: Int) {
     }
   }
 
-  if ui.is_pressed(:char('u')) or ui.is_pressed(:backspace) { app.undo() }
+  if ui.is_pressed(:char('u')) or is_backspace_pressed() { app.undo() }
   if ui.is_pressed(:char('r')) { app.restart() }
   if ui.is_pressed(:enter) { app.climb_stairs() }
   if ui.is_pressed(:char('i')) { app.give_hint() }
   if ui.is_pressed(:char('?')) { app.page = :handbook }
   if ui.is_pressed(:char('m')) { app.page = :plan(app.number) }
+}
+
+// Some terminals send Backspace as Ctrl-H.
+fn is_backspace_pressed() -> Bool {
+  ui.is_pressed(:backspace) or ui.is_pressed(:char('h'), mods: :ctrl)
 }
 
 fn draw_floor(number: RoomNumber, game: Game, notice: Str, columns: Int, rows: Int) {
