@@ -120,6 +120,11 @@ test "a small window keeps the reading and the apprentice" {
   expect screen.contains("[OPEN (RED DOORS), AND (GATES)].") and screen.contains("@")
 }
 
+test "the Throne Room is whole at 80 by 22, when its reading has grown to five rows" {
+  screen = screen_after(solutions[12][..74], room: 12, size: (80, 22))
+  expect screen.lines().count(line => line.contains("▒▒")) == chambers[12].room.tiles.size
+}
+
 test "the reading runs from the top, as the servants read it" {
   rows = [
     "obeyed    [DISMISS (RED GUARDS AND HOUNDS)].",
