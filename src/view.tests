@@ -215,24 +215,43 @@ test "however narrow the window, the handbook scrolls through the whole reading"
 // Returns the words and commas in some text, without the brackets or anything else.
 fn wording(text: Str) -> List<u8> { text.bytes.filter(byte => byte is 'A'..='Z' | ',') }
 
+// Returns the floor page for any game, in a window of 80 columns.
+fn floor_screen(number: RoomNumber, game: Game, rows: Size) -> Text {
+  var session = ui.Session.new((80, rows))
+  session
+    .render((edit provider) => with ui.View = edit provider {
+      draw_floor(number, game, "", columns: 80, rows: rows)
+    })
+    .text()
+}
+
 test "80 by 24 has space for the whole room and the whole reading, however the blots are placed" {
   set_time_limit(120s)
   number = each(0..chambers.size)
   room = chambers[number].room
   for blots in arrangements_of(room) {
     game = Game(Room { ..room, blots })
-    var session = ui.Session.new((80, 24))
-    screen = session
-      .render((edit provider) => with ui.View = edit provider {
-        draw_floor(number, game, "", columns: 80, rows: 24)
-      })
-      .text()
+    screen = floor_screen(number, game, rows: 24)
     expect screen.lines().count(line => line.contains("▒▒")) == room.tiles.size
     expect shows_reading(screen, game)
     expect reading_of(game).all(((_, text)) => screen.contains(text))
     expect wording(screen.lines().filter(line => line.contains("▒▒")).join(""))
       == wording(reading_of(game).map(((_, text)) => text.replace("AND needs", "")).join(""))
     expect screen.contains("exit") and screen.contains("q quit")
+  }
+}
+
+test "no room scrolls while its story or its legend is shown, however long its reading" {
+  set_time_limit(120s)
+  number = each(0..chambers.size)
+  room = chambers[number].room
+  games = arrangements_of(room).map(blots => Game(Room { ..room, blots }))
+  game = games.max_by(each => reading_of(each).size) else panic("a room has an arrangement")
+  for rows in 0..=30 {
+    screen = floor_screen(number, game, rows)
+    if screen.contains(chambers[number].story.first_bytes(30)) or screen.contains("exit") {
+      expect screen.lines().count(line => line.contains("▒▒")) == room.tiles.size
+    }
   }
 }
 
