@@ -14,7 +14,7 @@ const page_width = 80
 const margin_width = 10
 
 // In a shorter window than this, the story and the legend give way to the room and its reading.
-const full_height = 22
+const full_height = 23
 
 // In a narrower window than this, a margin would leave the reading little space or none.
 const min_width_for_margin = 2 * margin_width
