@@ -212,6 +212,11 @@ test "however narrow the window, the handbook scrolls through the whole reading"
   expect seen.starts_with(reading)
 }
 
+test "the handbook has its rules in a window of 10 columns" {
+  expect squeezed(screen_after("?", size: (10, 200)))
+    .contains(squeezed("You can push but not pull."))
+}
+
 // Returns the words and commas in some text, without the brackets or anything else.
 fn wording(text: Str) -> List<u8> { text.bytes.filter(byte => byte is 'A'..='Z' | ',') }
 
