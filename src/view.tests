@@ -195,21 +195,23 @@ test "the room gives up all but one row before the reading loses anything" {
   expect shows_reading(screen, app.game) and screen.contains("@")
 }
 
-test "however narrow the window, the handbook scrolls through the whole reading" {
+test "however narrow the window, the handbook scrolls through the reading, rules and story" {
   var app = App.new()
   app.enter(12)
   app.page = :handbook
-  reading = squeezed(reading_of(app.game).map(((label, text)) => label + text).join(""))
+  rows = reading_of(app.game) + handbook
+  page = squeezed(rows.map(((label, text)) => label + text).join("") + app.chamber().story)
 
   // The title and the keys leave one row for the page.
   var session = ui.Session.new((each(2, 5, 9, 10, 11, 12, 19, 20, 21, 80), 3)), seen = ""
-  for _ in 0..2 * reading.size {
+  for _ in 0..2 * page.size {
     frame = session.render((edit provider) => with ui.View = edit provider { show(edit app) })
     seen.add(squeezed(frame.text().lines()[1]))
+    if seen.size >= page.size { break }
     session.send_keys(down)
   }
 
-  expect seen.starts_with(reading)
+  expect seen == page
 }
 
 test "the handbook has its rules in a window of 10 columns" {
