@@ -40,4 +40,4 @@ SPEC.md is a short brief, so these were decided here. The owner may want otherwi
 - The stairs lead to the next room that's unfinished, or to the ending once there's none.
 - In a small window the story and the legend go first, and then the room scrolls. If even the
   reading doesn't fit, the rules page scrolls through all of it, in as little as 2 columns by 3 rows.
-- Below 20 columns, the labels of the reading have no margin of their own.
+- Below 20 columns, the labels of the reading and of the rules have no margin of their own.

@@ -16,7 +16,7 @@ const margin_width = 10
 // In a shorter window than this, the story and the legend give way to the room and its reading.
 const full_height = 23
 
-// In a narrower window than this, a margin would leave the reading little space or none.
+// In a narrower window than this, a margin would leave the text beside it little space or none.
 const min_width_for_margin = 2 * margin_width
 
 const heading = Style { bold: true }
@@ -131,13 +131,7 @@ fn handbook_page(edit app: App, columns: Int) {
   ui.scroll("handbook", () => {
     for verdict in app.game.servants().verdicts { verdict_row(verdict, columns) }
     ui.label("")
-    for (topic, rule) in handbook {
-      ui.row(() => {
-        ui.label(topic, style: heading, width: :fixed(margin_width))
-        ui.text(rule, width: :fill)
-      })
-    }
-
+    for (topic, rule) in handbook { labeled_row(topic, heading, [Run { text: rule }], columns) }
     ui.label("")
     ui.text(app.chamber().story)
   })
@@ -207,7 +201,10 @@ fn verdict_row(verdict: Verdict, columns: Int) {
     )
   }
 
-  style = Style { color, bold: true }
+  labeled_row(label, Style { color, bold: true }, runs, columns)
+}
+
+fn labeled_row(label: Str, style: Style, runs: [Run], columns: Int) {
   if columns < min_width_for_margin {
     return ui.styled_text([Run { text: "{label} ", style }] + runs)
   }
