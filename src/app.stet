@@ -27,6 +27,9 @@ pub type App {
     }
   }
 
+  // No move, undo or restart leaves the room.
+  claim every method except [climb_stairs, enter] { @number == old @number }
+
   // The moves made in a room are forgotten only on leaving it, or from its stairs.
   claim every method except [undo] {
     if @number == old @number and not (old @game).is_won() {
@@ -39,6 +42,7 @@ pub fn App.new() -> App { App { number: 0, game: Game(chambers[0].room) } }
 pub fn App.chamber(self) -> read Chamber { chambers[@number] }
 
 pub fn App.step(edit self, direction: Direction) {
+  claim identical(@game, after_step(old @game, direction))
   claim if @game.is_won() { @finished.has(@number) }
 
   before = narration.active_things(@game)
@@ -51,11 +55,28 @@ pub fn App.step(edit self, direction: Direction) {
   }
 }
 
+spec fn after_step(game: Game, direction: Direction) -> Game {
+  var next = copy game
+  _ = next.step(direction)
+  next
+}
+
 pub fn App.undo(edit self) {
+  // Just the last move is taken back, if there is one.
+  claim if (old @game.past).is_empty() {
+    identical(@game, old @game)
+  } else {
+    old @game.past == @game.past + [@game.now]
+  }
+
   @notice = if @game.undo() { "" } else { "There's nothing to take back." }
 }
 
 pub fn App.restart(edit self) {
+  // The room is as it started, and the position before that is the one that an undo puts back.
+  claim @game.now.apprentice == @game.room.entrance and @game.now.blots == @game.room.blots
+  claim @game.past == old @game.past + if @game.now == old @game.now { [] } else { [old @game.now] }
+
   @game.restart()
   @notice = "Everything is back where it started."
 }
