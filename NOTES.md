@@ -10,7 +10,14 @@ SPEC.md is a short brief, so these were decided here. The owner may want otherwi
 - **How much does one mistake spoil?** One sentence. Periods cut a line into sentences, and each
   has its own reading or is nonsense.
 - **Is progress saved?** No, since the spec calls for no files. Every room can be entered from the
-  map instead.
+  map instead. `q` quits at once, and the ticks go with it. It could ask first.
+- **Should the map keep a half-played room?** It doesn't. Going to another room drops this one's
+  moves with no warning, and so does choosing this room while standing on its stairs. Each room
+  could keep its own moves instead.
+- **May the apprentice follow a blot into a door that only the blot holds open?** Yes. The Postern
+  and the Buttery are built on it, and would have to change otherwise.
+- **Must a hint fit a window that's too small for the reading?** No. It's cut short there, and is
+  shown nowhere else. It could go on the rules page, where it would be seen without being asked for.
 
 ## Rules that must always hold
 1. The same marks in the same gaps always mean one thing, or else are marked as nonsense.
