@@ -1,6 +1,6 @@
 // The player's way through the castle. This module knows nothing about the screen.
 import ./castle { Chamber, chambers }
-import ./game { Direction, Game }
+import ./game { Direction, Game, Position }
 import ./narration
 
 pub type RoomNumber = Int where 0 <= it < chambers.size
@@ -10,19 +10,21 @@ pub type Page = floor | handbook | plan(selected: RoomNumber) | ending
 pub type App {
   pub page: Page = :floor,
   pub readonly number: RoomNumber,
-  pub readonly game: Game,
+  // One for each room. They're frozen because the whole app is copied at every key.
+  pub readonly games: List<Frozen<Game>>,
   pub readonly finished: Set<RoomNumber> = Set(),
   // What came of the last key.
   pub readonly notice: Text = "",
 }
-  // The words and walls that are played with are those of the room's plan.
-  claim identical(@game.room, chambers[@number].room)
+  // The words and walls that are played with are those of each room's plan.
+  claim @games.size == chambers.size
+  claim every number, game in @games { identical(game.room, chambers[number].room) }
 
   // A room is ticked off when the apprentice stands on its stairs, and then stays so.
   claim every method {
     every number: RoomNumber {
       if @finished.has(number) != (old @finished).has(number) {
-        number == @number and @game.is_won() and @finished.has(number)
+        number == @number and @games[number].is_won() and @finished.has(number)
       }
     }
   }
@@ -30,28 +32,42 @@ pub type App {
   // No move, undo or restart leaves the room.
   claim every method except [climb_stairs, enter] { @number == old @number }
 
-  // The moves made in a room are forgotten only on leaving it, or from its stairs.
-  claim every method except [undo] {
-    if @number == old @number and not (old @game).is_won() {
-      (old @game.past).is_prefix_of(@game.past)
+  // Nothing changes a room but the one that the apprentice is then in.
+  claim every method {
+    every number: RoomNumber {
+      if number != @number { identical(@games[number], old @games[number]) }
     }
   }
 
-pub fn App.new() -> App { App { number: 0, game: Game(chambers[0].room) } }
+  // Only an undo forgets a position, in any room.
+  claim every method except [undo] {
+    every number: RoomNumber {
+      positions_in(old @games[number]).is_prefix_of(positions_in(@games[number]))
+    }
+  }
+
+spec fn positions_in(game: Game) -> [Position] { game.past + [game.now] }
+
+pub fn App.new() -> App {
+  App { number: 0, games: chambers.map(chamber => Frozen.of(Game(chamber.room))) }
+}
+
+// Returns the game in the room that the apprentice is in.
+pub fn App.game(self) -> read Game { @games[@number].value }
 
 pub fn App.chamber(self) -> read Chamber { chambers[@number] }
 
 pub fn App.step(edit self, direction: Direction) {
-  claim identical(@game, after_step(old @game, direction))
-  claim if @game.is_won() { @finished.has(@number) }
+  claim identical(@game(), after_step(old @game(), direction))
+  claim if @game().is_won() { @finished.has(@number) }
 
-  before = narration.active_things(@game)
-  outcome = @game.step(direction)
-  if @game.is_won() {
+  before = narration.active_things(@game())
+  outcome = @games[@number].edit_value(game => game.step(direction))
+  if @game().is_won() {
     @finished.add(@number)
     @notice = "You reach the stairs! Press Enter to go on."
   } else {
-    @notice = narration.narrate(outcome, @game, before)
+    @notice = narration.narrate(outcome, @game(), before)
   }
 }
 
@@ -63,21 +79,23 @@ spec fn after_step(game: Game, direction: Direction) -> Game {
 
 pub fn App.undo(edit self) {
   // Just the last move is taken back, if there is one.
-  claim if (old @game.past).is_empty() {
-    identical(@game, old @game)
+  claim if (old @game().past).is_empty() {
+    identical(@game(), old @game())
   } else {
-    old @game.past == @game.past + [@game.now]
+    old @game().past == @game().past + [@game().now]
   }
 
-  @notice = if @game.undo() { "" } else { "There's nothing to take back." }
+  was_undone = @games[@number].edit_value(game => game.undo())
+  @notice = if was_undone { "" } else { "There's nothing to take back." }
 }
 
 pub fn App.restart(edit self) {
   // The room is as it started, and the position before that is the one that an undo puts back.
-  claim @game.now.apprentice == @game.room.entrance and @game.now.blots == @game.room.blots
-  claim @game.past == old @game.past + if @game.now == old @game.now { [] } else { [old @game.now] }
+  claim @game().now.apprentice == @game().room.entrance and @game().now.blots == @game().room.blots
+  claim @game().past
+    == old @game().past + if @game().now == old @game().now { [] } else { [old @game().now] }
 
-  @game.restart()
+  @games[@number].edit_value(game => game.restart())
   @notice = "Everything is back where it started."
 }
 
@@ -86,7 +104,7 @@ pub fn App.give_hint(edit self) { @notice = chambers[@number].hint }
 // Goes on from the stairs to the next room that's unfinished, coming round to any that were
 // skipped.
 pub fn App.climb_stairs(edit self) {
-  if not @game.is_won() { return }
+  if not @game().is_won() { return }
   for ahead in 1..chambers.size {
     next = (@number + ahead) % chambers.size
     if not @finished.has(next) { return @enter(next) }
@@ -95,11 +113,21 @@ pub fn App.climb_stairs(edit self) {
   @page = :ending
 }
 
-// A room is entered afresh, unless the apprentice is already at work in it.
+// A room is found as it was left, unless that was on its stairs. Then it's restarted.
 pub fn App.enter(edit self, number: RoomNumber) {
+  spec left = old @games[number].value
+  claim @number == number
+  claim if left.is_won() {
+    @game().now.apprentice == left.room.entrance
+      and @game().now.blots == left.room.blots
+      and @game().past == left.past + if @game().now == left.now { [] } else { [left.now] }
+  } else {
+    identical(@game(), left)
+  }
+
   @page = :floor
-  if number == @number and not @game.is_won() { return }
+  if number == @number and not @game().is_won() { return }
   @number = number
-  @game = Game(chambers[number].room)
+  if @game().is_won() { @games[number].edit_value(game => game.restart()) }
   @notice.clear()
 }

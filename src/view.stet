@@ -75,7 +75,7 @@ pub fn show(edit app: App) {
 }
 
 fn floor_page(edit app: App, columns: Int, rows: Int) {
-  draw_floor(app.number, app.game, app.notice, columns, rows)
+  draw_floor(app.number, app.game(), app.notice, columns, rows)
 
   for direction in Direction.all {
     for key in keys_for(direction) {
@@ -129,7 +129,7 @@ fn draw_floor(number: RoomNumber, game: Game, notice: Str, columns: Int, rows: I
 fn handbook_page(edit app: App, columns: Int) {
   title("The servants' handbook", app.chamber().name)
   ui.scroll("handbook", () => {
-    for verdict in app.game.servants().verdicts { verdict_row(verdict, columns) }
+    for verdict in app.game().servants().verdicts { verdict_row(verdict, columns) }
     ui.label("")
     for (topic, rule) in handbook { labeled_row(topic, heading, [Run { text: rule }], columns) }
     ui.label("")

@@ -88,6 +88,42 @@ test "a look at the map doesn't disturb the room" {
   expect screen_after(to_the_comma + each("mm", "m\r", "m{down}\x1b")) == screen_after(to_the_comma)
 }
 
+// Returns the keys that go to a room by the map, from any other.
+fn go_to(room: RoomNumber) -> Text { "m" + up.repeat(chambers.size) + down.repeat(room) + "\r" }
+
+test "a room keeps its position and its moves while the apprentice is in another" {
+  var app = App.new()
+  expect screen_of(edit app, to_the_comma + go_to(1) + "kk" + go_to(0))
+    .contains("[OPEN (RED DOORS), AND (GATES)].")
+  expect screen_of(edit app, "u").contains("[OPEN (RED DOORS AND GATES)].")
+  expect screen_of(edit app, go_to(1)) == screen_after("kk", room: 1)
+  expect screen_of(edit app, "uu") == screen_after("", room: 1)
+  expect screen_of(edit app, "u").contains("There's nothing to take back.")
+}
+
+test "the stairs lead to where the next room was left" {
+  expect screen_after(go_to(1) + "kk" + go_to(0) + solutions[0] + "\r")
+    == screen_after("kk", room: 1)
+}
+
+test "a restart leaves the other rooms alone" {
+  expect screen_after("ll" + go_to(1) + "kkr" + go_to(0)) == screen_after("ll")
+}
+
+test "a room that was left from its stairs is restarted, and one undo goes back to them" {
+  var app = App.new()
+  _ = screen_of(edit app, solutions[0])
+  on_the_stairs = copy app.game().now
+  expect screen_of(edit app, each("\r", "") + go_to(0)) == screen_after("")
+  expect screen_of(edit app, "m").contains("✓  1  The Gatehouse  @")
+  expect screen_of(edit app, "mu").contains("DOORS , AND") and app.game().now == on_the_stairs
+  expect screen_of(edit app, "\r").contains("The Drawbridge")
+}
+
+test "leaving the map without choosing doesn't restart a room from its stairs" {
+  expect screen_after(solutions[0] + each("mm", "m\x1b")) == screen_after(solutions[0])
+}
+
 test "the game ends once every room is finished, even if some were skipped" {
   var app = App.new()
   app.enter(2)
@@ -169,7 +205,7 @@ fn rows_needed(app: App, columns: Int) -> Int {
   width = min(columns, 80)
   3
     + max(height_of(app.notice, width), 1)
-    + reading_of(app.game).sum(((_, text)) => height_of(text, width - 10))
+    + reading_of(app.game()).sum(((_, text)) => height_of(text, width - 10))
 }
 
 test "the reading is up to date after every key that finishes a room, and every undo" {
@@ -180,10 +216,10 @@ test "the reading is up to date after every key that finishes a room, and every 
   app.enter(number)
   for key in (solutions[number] + "u".repeat(solutions[number].size)).chars {
     screen = screen_of(edit app, "{key}", size)
-    expect shows_reading(screen, app.game)
+    expect shows_reading(screen, app.game())
   }
 
-  expect app.game.past.is_empty() and app.game.now.apprentice == chambers[number].room.entrance
+  expect app.game().past.is_empty() and app.game().now.apprentice == chambers[number].room.entrance
 }
 
 test "the room gives up all but one row before the reading loses anything" {
@@ -192,14 +228,14 @@ test "the room gives up all but one row before the reading loses anything" {
   if each(false, true) { app.give_hint() }
   columns = each(20, 30, 44, 79, 80, 121)
   screen = screen_of(edit app, "", (columns, rows_needed(app, columns)))
-  expect shows_reading(screen, app.game) and screen.contains("@")
+  expect shows_reading(screen, app.game()) and screen.contains("@")
 }
 
 test "however narrow the window, the handbook scrolls through the reading, rules and story" {
   var app = App.new()
   app.enter(12)
   app.page = :handbook
-  rows = reading_of(app.game) + handbook
+  rows = reading_of(app.game()) + handbook
   page = squeezed(rows.map(((label, text)) => label + text).join("") + app.chamber().story)
 
   // The title and the keys leave one row for the page.
@@ -274,7 +310,7 @@ test "no keys crash the game, or hide the apprentice or the reading, in a window
     frame = session.render((edit provider) => with ui.View = edit provider { show(edit app) })
     if app.page is :floor and columns >= 40 and rows >= 16 { expect frame.text().contains("@") }
     if app.page is :floor and columns >= 20 and rows >= rows_needed(app, Int(columns)) {
-      expect shows_reading(frame.text(), app.game)
+      expect shows_reading(frame.text(), app.game())
     }
 
     events = session.active_events()
