@@ -7,6 +7,9 @@ pub type RoomNumber = Int where 0 <= it < chambers.size
 
 pub type Page = floor | handbook | plan(selected: RoomNumber) | ending
 
+// A room is `begun` while it has no tick, but has a move to take back.
+pub type Progress = untouched | begun | finished
+
 pub type App {
   pub page: Page = :floor,
   pub readonly number: RoomNumber,
@@ -56,6 +59,11 @@ pub fn App.new() -> App {
 pub fn App.game(self) -> read Game { @games[@number].value }
 
 pub fn App.chamber(self) -> read Chamber { chambers[@number] }
+
+pub fn App.progress_in(self, number: RoomNumber) -> Progress {
+  if @finished.has(number) { return :finished }
+  if @games[number].past.is_empty() { :untouched } else { :begun }
+}
 
 pub fn App.step(edit self, direction: Direction) {
   claim identical(@game(), after_step(old @game(), direction))

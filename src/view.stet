@@ -1,7 +1,7 @@
 // What the screen shows, and what each key does.
 import extra/term_ui as ui
 import extra/tui { Run, Style }
-import ./app { App, RoomNumber }
+import ./app { App, Progress, RoomNumber }
 import ./board
 import ./brackets { bracket_passage }
 import ./castle { chambers }
@@ -56,6 +56,12 @@ table keys_for(direction: Direction) -> [tui.Key; 2] {
   :south => [:down, :char('j')]
   :west  => [:left, :char('h')]
   :east  => [:right, :char('l')]
+}
+
+table sign_for(progress: Progress) -> Str {
+  :untouched => " "
+  :begun     => "…"
+  :finished  => "✓"
 }
 
 // This runs again after every key, so the state may change only inside a handler.
@@ -145,9 +151,9 @@ fn plan_page(edit app: App, selected: RoomNumber) {
   title("The castle", "{app.finished.size} of {chambers.size} rooms finished")
   ui.label("")
   chosen: RoomNumber = ui.list("rooms", chambers.size, selected, number => {
-    tick = if app.finished.has(number) { "✓" } else { " " }
+    sign = sign_for(app.progress_in(number))
     here = if number == app.number { "  @" } else { "" }
-    ui.label(" {tick} {"{number + 1}".pad_start(2)}  {chambers[number].name}{here}")
+    ui.label(" {sign} {"{number + 1}".pad_start(2)}  {chambers[number].name}{here}")
   })
 
   key_line([("arrows", "choose"), ("Enter", "go there"), ("Esc", "back"), ("q", "quit")])

@@ -124,6 +124,28 @@ test "leaving the map without choosing doesn't restart a room from its stairs" {
   expect screen_after(solutions[0] + each("mm", "m\x1b")) == screen_after(solutions[0])
 }
 
+// Returns each mark that's on the map, with its room's number as shown.
+fn marks_on(screen: Str) -> List<Text> {
+  screen.lines()
+    .filter(line => line.contains("✓") or line.contains("…"))
+    .map(line => line.words().list().first_items(2).join(" "))
+}
+
+test "the map tells a room that's begun from one that's finished" {
+  screen = screen_after(go_to(1) + "kk" + go_to(0) + solutions[0] + "\rm")
+  expect marks_on(screen) == ["✓ 1", "… 2"] and screen.contains("1 of 13 rooms finished")
+  expect screen.contains("✓  1  The Gatehouse\n …  2  The Drawbridge  @")
+}
+
+test "a room is marked as begun just while it has a move to take back" {
+  expect marks_on(screen_after(each("l", "lh", "lr", "lru") + "m")) == ["… 1"]
+  expect marks_on(screen_after(each("", "lu", "lruu", "r", "i") + "m")).is_empty()
+}
+
+test "a tick stays when every move has been taken back" {
+  expect marks_on(screen_after(solutions[0] + "u".repeat(solutions[0].size) + "m")) == ["✓ 1"]
+}
+
 test "the game ends once every room is finished, even if some were skipped" {
   var app = App.new()
   app.enter(2)
