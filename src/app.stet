@@ -16,6 +16,7 @@ pub type App {
   // One for each room. They're frozen because the whole app is copied at every key.
   pub readonly games: List<Frozen<Game>>,
   pub readonly finished: Set<RoomNumber> = Set(),
+  pub readonly is_asking_to_quit: Bool = false,
   // What came of the last key.
   pub readonly notice: Text = "",
 }
@@ -139,3 +140,18 @@ pub fn App.enter(edit self, number: RoomNumber) {
   if @game().is_won() { @games[number].edit_value(game => game.restart()) }
   @notice.clear()
 }
+
+// Returns true if the game may end at once. Otherwise the player is asked first.
+pub fn App.request_quit(edit self) -> Bool {
+  // No tick or move is lost without asking, and there's no question if there's nothing to lose.
+  claim result
+    == (@page is :ending
+      or (@finished.is_empty() and every game in @games { game.past.is_empty() }))
+  claim @is_asking_to_quit == not result
+
+  has_work = any number in 0..chambers.size { @progress_in(number) != :untouched }
+  @is_asking_to_quit = has_work and @page is not :ending
+  not @is_asking_to_quit
+}
+
+pub fn App.stay(edit self) { @is_asking_to_quit = false }

@@ -67,7 +67,8 @@ table sign_for(progress: Progress) -> Str {
 // This runs again after every key, so the state may change only inside a handler.
 pub fn show(edit app: App) {
   ui.with_size((columns, rows) => {
-    ui.column(height: :fill, padding: (max(columns - page_width, 0) / 2, 0), () => {
+    indent = max(columns - page_width, 0) / 2
+    ui.column(height: :fill, padding: (indent, 0), () => {
       match app.page {
         :floor => floor_page(edit app, columns, rows)
         :handbook => handbook_page(edit app, columns)
@@ -75,9 +76,30 @@ pub fn show(edit app: App) {
         :ending => ending_page(edit app)
       }
     })
+
+    if app.is_asking_to_quit { quit_question(edit app, columns, indent) }
   })
 
-  if ui.is_pressed(:char('q')) { ui.quit() }
+  if ui.is_pressed(:char('q')) and app.request_quit() { ui.quit() }
+}
+
+// This floats over the page, so that it has the bottom row even where the keys don't fit.
+fn quit_question(edit app: App, columns: Size, indent: Size) {
+  ui.overlay(:bottom_left, width: :fixed(columns), () => ui.column(padding: (indent, 0), () => {
+    ui.label("Quit? Nothing is saved. y quits, any other key stays.", news)
+  }))
+
+  // The answer is taken before the page's list or its shortcuts can act on it.
+  ui.intercept_keys(event => {
+    match event {
+      :key(:char('y' | 'q'), :plain) => ui.quit()
+      :key(:char('c'), :ctrl) => return false
+      :key(_, _) => app.stay()
+      else => return false
+    }
+
+    true
+  })
 }
 
 fn floor_page(edit app: App, columns: Int, rows: Int) {

@@ -157,6 +157,104 @@ test "the game ends once every room is finished, even if some were skipped" {
   expect screen_of(edit app, "m\r").contains("nonsense  LOWER BRIDGES DISMISS GUARDS")
 }
 
+const question = "Quit? Nothing is saved. y quits, any other key stays."
+
+// Types into a session that goes on, so that its scrolling is kept. Returns the screen.
+fn press(edit session: ui.Session, edit app: App, keys: Str) -> Text {
+  session.send_keys(keys)
+  session.render((edit provider) => with ui.View = edit provider { show(edit app) }).text()
+}
+
+fn quits_after(keys: Str) -> Bool {
+  var app = App.new(), session = ui.Session.new((80, 24))
+  _ = press(edit session, edit app, keys)
+  session.has_quit()
+}
+
+test "q quits at once if no room has a tick or a move to take back" {
+  expect quits_after(each("", "lu", "i", "r", go_to(1)) + each("", "?", "m") + "q")
+}
+
+test "q asks first if any room has a tick or a move to take back" {
+  only_a_tick = solutions[0] + "u".repeat(solutions[0].size)
+  keys = each("l", "lr", "l" + go_to(1), only_a_tick) + each("", "?", "m") + "q"
+  expect not quits_after(keys) and screen_after(keys).ends_with(question)
+  expect quits_after(keys + each("y", "q"))
+}
+
+test "y quits only as an answer to the question" { expect not quits_after(each("y", "ly", "lqny")) }
+
+test "q quits at once on the ending page, and asks again on the map from there" {
+  whole_game = solutions.join("\r") + "\r"
+  expect screen_after(whole_game).contains("The proofs are delivered")
+  expect quits_after(whole_game + "q") and not quits_after(whole_game + "mq")
+}
+
+test "the question leaves the reading in sight, and the key that takes it away is no move" {
+  expect screen_after("lq").contains("obeyed    [OPEN (RED DOORS AND GATES)].")
+  expect screen_after("lql") == screen_after("l")
+}
+
+// Every key that some page acts on, and some that are nearly y or q.
+const other_keys: List<Text> = [
+  "h",
+  "j",
+  "k",
+  "l",
+  "u",
+  "r",
+  "i",
+  "m",
+  "?",
+  "\r",
+  "\t",
+  " ",
+  "\x1b",
+  "\x7f",
+  "\x08",
+  up,
+  down,
+  "\x1b[5~",
+  "\x1b[6~",
+  "\x1b[H",
+  "\x1b[F",
+  "n",
+  "Y",
+  "Q",
+  "\x19",
+  "\x11",
+  "\x1a",
+]
+
+test "any other key takes the question away and does nothing else, on any page" {
+  var app = App.new(), session = ui.Session.new((60, 10))
+  before = press(edit session, edit app, "l" + each("", "?" + down, "m" + down))
+  expect press(edit session, edit app, "q").ends_with(question)
+  expect press(edit session, edit app, each(other_keys)) == before and not session.has_quit()
+  expect app.game().past.size == 1
+}
+
+test "the question stays through a resize, and takes just the bottom row at any size" {
+  var app = App.new(), session = ui.Session.new((80, 24))
+  keys = "l" + each("", "?", "m")
+  _ = press(edit session, edit app, keys + "q")
+  columns = each(1, 2, 6, 10, 52, 53, 80, 121)
+  rows = each(1, 2, 3, 4, 5, 24, 50)
+  session.resize((columns, rows))
+  lines = press(edit session, edit app, "").lines().map(line => "{line}")
+  shown = if columns < question.size { question[..columns - 1] + "…" } else { "{question}" }
+  expect lines.size == rows and lines[rows - 1] == " ".repeat(max(columns - 80, 0) / 2) + shown
+
+  page = screen_after(keys, size: (columns, rows)).lines().map(line => "{line}")
+  expect every row in 0..rows - 1 { lines[row] == (page.get(row) else "") }
+}
+
+test "Enter takes the question away from the map, and chooses no room" {
+  expect screen_after("lmq").contains("The castle") and screen_after("lmq").ends_with(question)
+  expect screen_after("lmq\r") == screen_after("lm")
+  expect screen_after("lmq\rq", size: (10, 3)).lines()[2].starts_with("Quit?")
+}
+
 test "i gives the room's hint" {
   room = each(0..chambers.size)
   expect screen_after("i", room).contains(chambers[room].hint)
