@@ -16,6 +16,8 @@ pub type App {
   // One for each room. They're frozen because the whole app is copied at every key.
   pub readonly games: List<Frozen<Game>>,
   pub readonly finished: Set<RoomNumber> = Set(),
+  // The rooms whose hints have been asked for.
+  pub readonly hinted: Set<RoomNumber> = Set(),
   pub readonly is_asking_to_quit: Bool = false,
   // What came of the last key.
   pub readonly notice: Text = "",
@@ -32,6 +34,9 @@ pub type App {
       }
     }
   }
+
+  // A hint is given only when it's asked for, and is never taken away.
+  claim every method except [give_hint] { identical(@hinted, old @hinted) }
 
   // No move, undo or restart leaves the room.
   claim every method except [climb_stairs, enter] { @number == old @number }
@@ -108,7 +113,14 @@ pub fn App.restart(edit self) {
   @notice = "Everything is back where it started."
 }
 
-pub fn App.give_hint(edit self) { @notice = chambers[@number].hint }
+pub fn App.give_hint(edit self) {
+  claim every number: RoomNumber {
+    @hinted.has(number) == (number == @number or (old @hinted).has(number))
+  }
+
+  @hinted.add(@number)
+  @notice = chambers[@number].hint
+}
 
 // Goes on from the stairs to the next room that's unfinished, coming round to any that were
 // skipped.

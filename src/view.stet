@@ -162,6 +162,9 @@ fn handbook_page(edit app: App, columns: Int) {
     for (topic, rule) in handbook { labeled_row(topic, heading, [Run { text: rule }], columns) }
     ui.label("")
     ui.text(app.chamber().story)
+    if app.hinted.has(app.number) {
+      labeled_row("Hint", heading, [Run { text: app.chamber().hint }], columns)
+    }
   })
 
   key_line([("arrows", "scroll"), ("Esc", "back"), ("q", "quit")])

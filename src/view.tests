@@ -260,6 +260,41 @@ test "i gives the room's hint" {
   expect screen_after("i", room).contains(chambers[room].hint)
 }
 
+// Returns the rules page, scrolled to its end, without the title and the keys.
+fn end_of_handbook(edit app: App, size: (Int, Int)) -> Text {
+  var session = ui.Session.new(size)
+  lines = press(edit session, edit app, "?" + down.repeat(150)).lines().map(line => "{line}")
+  _ = press(edit session, edit app, "?")
+  squeezed(lines[1..lines.size - 1].join(""))
+}
+
+test "a hint that's cut short on the floor is whole on its own room's rules page" {
+  hint = "Ring the bell with a comma, which frees the other. The period is for the gates."
+  size = (30, 8)
+  var app = App.new()
+  _ = screen_of(edit app, go_to(12), size)
+  expect end_of_handbook(edit app, size).ends_with(squeezed("will have to work twice."))
+  expect not squeezed(screen_of(edit app, "i", size)).contains(squeezed(hint))
+  _ = screen_of(edit app, "r" + go_to(0) + go_to(12), size)
+  expect end_of_handbook(edit app, size).ends_with(squeezed("twice. Hint {hint}"))
+  _ = screen_of(edit app, go_to(0), size)
+  expect end_of_handbook(edit app, size).ends_with(squeezed("what the servants make of it."))
+}
+
+test "a hint is shown nowhere until it's asked for in its room" {
+  room = each(0..chambers.size)
+  elsewhere = go_to((room + 1) % chambers.size) + "i" + go_to(room)
+  screen = screen_after(elsewhere + "?i?mim" + each("", "?", "m"), size: (80, 50))
+  expect not screen.contains("Hint")
+  expect chambers.all(chamber => not squeezed(screen).contains(squeezed(chamber.hint)))
+}
+
+test "a hint stays on the rules page through undo and restart" {
+  room = each(0..chambers.size)
+  screen = screen_after("li" + each("", "u", "r") + "?", room, size: (80, 50))
+  expect squeezed(screen).contains(squeezed(chambers[room].story + "Hint" + chambers[room].hint))
+}
+
 test "the handbook has the reading and the rules, and moves nothing" {
   screen = screen_after(to_the_comma + "?")
   expect screen.contains("[OPEN (RED DOORS), AND (GATES)].") and screen.contains("is in its place.")
@@ -351,12 +386,16 @@ test "the room gives up all but one row before the reading loses anything" {
   expect shows_reading(screen, app.game()) and screen.contains("@")
 }
 
-test "however narrow the window, the handbook scrolls through the reading, rules and story" {
+test "however narrow the window, the handbook scrolls through the reading, rules, story and hint" {
   var app = App.new()
   app.enter(12)
   app.page = :handbook
   rows = reading_of(app.game()) + handbook
-  page = squeezed(rows.map(((label, text)) => label + text).join("") + app.chamber().story)
+  var page = squeezed(rows.map(((label, text)) => label + text).join("") + app.chamber().story)
+  if each(false, true) {
+    app.give_hint()
+    page.add(squeezed("Hint" + app.chamber().hint))
+  }
 
   // The title and the keys leave one row for the page.
   var session = ui.Session.new((each(2, 5, 9, 10, 11, 12, 19, 20, 21, 80), 3)), seen = ""
