@@ -1,5 +1,5 @@
 // A Session runs the view with no terminal.
-import ./helpers { arrangements_of, solutions }
+import ./helpers { arrangements_of, play, solutions }
 import ./room { Room }
 
 const right = "\x1b[C"
@@ -475,4 +475,116 @@ test "no keys crash the game, or hide the apprentice or the reading, in a window
     events = session.active_events()
     if not session.has_quit() { session.send_event(events[choice % events.size]) }
   }
+}
+
+// With only three rooms, random deeds often come back to one.
+type EarlyRoom = Int where 0 <= it < 3
+
+type Deed = walk(Direction) | solve | undo | restart | climb | visit(EarlyRoom) | hint | nearly_quit
+
+// A slow model of the way through the castle. It has each room's moves as the keys that made them.
+type Diary {
+  here: RoomNumber = 0,
+  moves: List<Text> = chambers.map(_ => Text()),
+  ticks: Set<RoomNumber> = Set(),
+  hints: Set<RoomNumber> = Set(),
+}
+
+fn replayed(room: RoomNumber, keys: Str) -> Game {
+  var game = Game(chambers[room].room)
+  for key in keys.chars {
+    if key == 'r' { game.restart() } else { _ = play(edit game, "{key}") }
+  }
+
+  game
+}
+
+fn Diary.game(self) -> Game { replayed(@here, @moves[@here]) }
+
+// A key that changes nothing isn't a move.
+fn Diary.write(edit self, keys: Str) {
+  for key in keys.chars {
+    before = @game()
+    @moves[@here].push_char(key)
+    if @game().now == before.now { _ = @moves[@here].pop() }
+    if @game().is_won() { @ticks.add(@here) }
+  }
+}
+
+// Follows a deed in the model, and returns the keys that do it in the game.
+fn Diary.follow(edit self, deed: Deed) -> Text {
+  match deed {
+    :walk(direction) => {
+      key = ["k", "j", "h", "l"][Int(direction)]
+      @write(key)
+      key
+    }
+    :solve => {
+      @write("r" + solutions[@here])
+      "r" + solutions[@here]
+    }
+    :undo => {
+      _ = @moves[@here].pop()
+      "u"
+    }
+    :restart => {
+      @write("r")
+      "r"
+    }
+    :climb => {
+      if @game().is_won() {
+        while @ticks.has(@here) { @here = (@here + 1) % chambers.size }
+      }
+
+      "\r"
+    }
+    :visit(room) => {
+      @here = room
+      if @game().is_won() { @write("r") }
+      go_to(room)
+    }
+    :hint => {
+      @hints.add(@here)
+      "i"
+    }
+    :nearly_quit => if @marks().is_empty() { "" } else { "qu" }
+  }
+}
+
+fn Diary.marks(self) -> List<Text> {
+  var marks = List<Text>()
+  for room in 0..chambers.size {
+    if @ticks.has(room) {
+      marks.push("✓ {room + 1}")
+    } else if not @moves[room].is_empty() {
+      marks.push("… {room + 1}")
+    }
+  }
+
+  marks
+}
+
+test "wherever the apprentice goes, every room keeps its moves, its mark and its hint" (
+  deeds: List<Deed>,
+) {
+  set_time_limit(120s)
+  var app = App.new(), session = ui.Session.new((80, 40)), diary = Diary {}
+
+  // Finishing a room and leaving it takes two deeds, so these never reach the ending page.
+  for deed in deeds.first_items(20) {
+    _ = press(edit session, edit app, diary.follow(deed))
+    expect app.number == diary.here and not session.has_quit()
+    expect app.game().now == diary.game().now
+    expect marks_on(press(edit session, edit app, "m")) == diary.marks()
+    expect press(edit session, edit app, "m?").contains("Hint") == diary.hints.has(diary.here)
+    _ = press(edit session, edit app, "?")
+  }
+
+  for room, keys in diary.moves {
+    game = replayed(room, keys)
+    expect app.games[room].now == game.now and app.games[room].past == game.past
+  }
+
+  _ = press(edit session, edit app, "q")
+  expect session.has_quit() == diary.marks().is_empty()
 }
