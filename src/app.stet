@@ -48,6 +48,13 @@ pub type App {
     }
   }
 
+  // Apart from a move, an undo or a restart, a room changes only if it's entered on its stairs.
+  claim every method except [step, undo, restart] {
+    every number: RoomNumber {
+      if not (old @games[number]).is_won() { identical(@games[number], old @games[number]) }
+    }
+  }
+
   // Only an undo forgets a position, in any room.
   claim every method except [undo] {
     every number: RoomNumber {
