@@ -10,10 +10,14 @@ None.
 4. Words never move.
 5. I never gain or lose a blot, and a comma's blot never turns into a period's.
 6. Neither I nor a blot is ever inside a wall, a word, the moat, a shut door or another blot.
-7. Every room can be finished, though not without moving a blot.
+7. Outside a draft, every room that I'm given can be finished, though not without moving a blot.
 8. Until I quit, I can take back every move that I've made in a room, wherever I've been since.
 9. Nothing that I do in one room changes another room's position or moves.
 10. Except on the ending page, `q` never loses a tick or a move without asking first.
+11. Keys that a draft prints always lead from that room's start to its stairs.
+12. No file, whatever its bytes, crashes the game, hangs it or garbles my terminal.
+
+All but rule 7 hold in drafts too.
 
 ## Other rules
 - A blot's shape fixes its mark. One with a tail is always a comma, and a round one is always a
@@ -24,6 +28,8 @@ None.
 - With no order about it, a door, gate, bridge, guard or hound bars the way.
 - The servants read from the top, and a later order overrules an earlier one.
 - RAISE opens a gate and LOWER shuts it. With a bridge it's the other way round.
+- A verb does nothing to a noun that it doesn't suit, and the rest of its command still counts. The
+  rules page says which verb does what to which noun, and what "withheld" means.
 - A comma before AND stops a color, and stops a condition too if a new command follows. One between
   a condition and its commands changes nothing. Any other comma makes its sentence nonsense.
 - A clause has one condition at most, and a group of nouns one color, which comes first.
@@ -53,7 +59,35 @@ None.
 - In a window that's too short for the keys, the question covers whatever has the bottom row until
   it's answered. Ctrl-Z is an answer like any other key, and a paste is none.
 - Once `i` has been pressed in a room, its hint is also on its rules page, after the story, labeled
-  "Hint". It stays through undo, restart and leaving the room. Until then it's shown nowhere.
+  "Hint". It stays through undo, restart and leaving the room. Until then it's shown nowhere. In a
+  room with no hint, `i` says "This room has no hint.", and the rules page gains nothing.
 - In a small window the story and the legend go first, and then the room scrolls. If even the
   reading doesn't fit, the rules page scrolls through all of it, in as little as 2 columns by 3 rows.
+- A story, or a hint or notice of more than 80 columns, is cut short with `…` sooner than take a row
+  from the room or its reading. Spare rows go to the hint, then the legend, then the story. The
+  rules page has the story and the hint whole. A long name is cut short in the title and on the map.
 - Below 20 columns, the labels of the reading and of the rules have no margin of their own.
+
+### Castle files
+- A castle from a file ends with "You've found your way through the castle.", and has no Queen.
+- A room's first fault is on the earliest line that's wrong by itself. Then come what the room
+  lacks, then its solution, and last a way by walking alone, of which a shortest is given.
+- A row's width is judged by the plan's first row. A plan that's too high is at fault on its 31st
+  row, and one with two apprentices on the second's row.
+- Whatever comes before the first room gets one line of its own, as a faulty room does.
+- A file that isn't UTF-8, or has more than 99 rooms, gets one line beginning `FILE: `.
+- Tabs, line and paragraph separators, and marks that turn the direction of text count as control
+  characters.
+- A label's colon is followed by a space. A room needs a name, though two may have the same one. An
+  empty story or hint is none.
+
+### Drafts
+- Any text will do as a draft's solution, but a second `solution:` line is still a fault.
+- Everything stands as at the start after a restart, or when the apprentice and the blots are back
+  in their places, even if two blots of one kind have changed places.
+- A ticked room's keys stay through undo and restart, until the apprentice is next on its stairs. An
+  undo that puts him back on them counts, and brings back the keys that led there.
+- The keys are printed even if there are more than 2,000, or they move no blot. `--check` would then
+  refuse them.
+- Ctrl-C prints them and exits with 130. A signal prints nothing.
+- A draft can be played with its standard output sent to a file or a pipe.
