@@ -49,6 +49,11 @@ test "raising opens a gate and bars a bridge" {
 
 expect cleared("OPEN GUARDS AND DISMISS DOORS") == ""
 
+test "a noun that its verb doesn't suit spoils nothing else" {
+  expect cleared("OPEN HOUNDS AND DOORS") == "red doors, blue doors"
+  expect cleared("DISMISS RED HOUNDS AND SHUT HOUNDS") == "red hounds"
+}
+
 // For each verb, the red things that it clears, and those that it leaves clear if all were before.
 const effects: List<(Text, Text, Text)> = [
   ("OPEN", "doors gates", "doors gates bridges guards hounds"),

@@ -28,11 +28,16 @@ const handbook: List<(Text, Text)> = [
     "Blots",
     "In a gap, ●~ hatches into a comma and ● into a period. You can push but not pull. Push a mark out of its gap to use it elsewhere.",
   ),
+  (
+    "Verbs",
+    "OPEN opens doors and gates, and SHUT shuts them. RAISE opens gates and lifts bridges, and LOWER does the reverse. DISMISS sends guards and hounds away. SUMMON brings them back. Other pairs do nothing.",
+  ),
   ("Colors", "RED or BLUE describes all the nouns in its ( )."),
   (
     "If",
     "A condition governs all the commands in its [ ], from either end. The conditions are NEVER, and IF or UNLESS with BELLS RING or GUARDS WATCH. One bell or one guard is enough.",
   ),
+  ("Withheld", "A [ ] is withheld, and does nothing, while its condition isn't met."),
   (
     "Commas",
     "Before AND, a comma ends the ( ), and ends the [ ] too if a new command follows. Between a condition and its commands it's harmless. Anywhere else it makes nonsense.",

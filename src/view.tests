@@ -1,6 +1,7 @@
 // A Session runs the view with no terminal.
 import ./helpers { arrangements_of, play, solutions }
 import ./room { Room }
+import ./words { Verb }
 
 const right = "\x1b[C"
 const down = "\x1b[B"
@@ -299,6 +300,13 @@ test "the handbook has the reading and the rules, and moves nothing" {
   screen = screen_after(to_the_comma + "?")
   expect screen.contains("[OPEN (RED DOORS), AND (GATES)].") and screen.contains("is in its place.")
   expect screen_after(to_the_comma + "?j{down}" + each("?", "\x1b")) == screen_after(to_the_comma)
+}
+
+test "the handbook says what each verb does, and what withheld means" {
+  page = squeezed(screen_after("?"))
+  expect Verb.all.all(verb => page.contains(verb.text))
+  expect page.contains(squeezed("DISMISS sends guards and hounds away."))
+  expect page.contains(squeezed("withheld, and does nothing, while its condition isn't met."))
 }
 
 test "in a tiny window, the handbook scrolls to the rest of the reading" {
