@@ -30,7 +30,12 @@ pub data Room {
   blots: List<Blot>,
 }
 
-pub type BadPlan = unknown_square(Text) | unknown_word(Text) | stray_gap(Spot) | not_one_entrance
+pub type BadPlan =
+  | unknown_square(Text)
+  | unknown_word(Text)
+  | stray_gap(Spot)
+  | no_entrance
+  | second_entrance
 
 // All that's outside the plan is wall.
 pub fn Room.tile_at(self, spot: Spot) -> Tile {
@@ -38,23 +43,40 @@ pub fn Room.tile_at(self, spot: Spot) -> Tile {
   row.get(spot.column) else :wall
 }
 
-pub fn Room.from_plan(plan: Str) -> Room {
-  var tiles = List<List<Tile>>(), lines = List<List<Printed>>()
-  var blots = List<Blot>(), entrances = List<Spot>()
-  for row, text in plan.lines() {
-    squares = text.bytes.chunks(2).map(pair => pair.utf8_lossy())
-    for column, square in squares {
-      at = Spot { column, row }
-      if square == "@ " { entrances.push(at) }
-      if mark_in(square) is some(mark) { blots.push(Blot { at, mark }) }
+pub fn Room.from_plan(drawing: Str) -> Room {
+  var plan = Plan()
+  for text in drawing.lines() { plan.add_row(text) }
+  plan.into_room()
+}
+
+// A plan that's being read a row at a time, so that a fault can be put down to its row.
+pub type Plan {
+  pub readonly tiles: List<List<Tile>> = [],
+  lines: List<List<Printed>> = [],
+  entrance: Spot? = none,
+  blots: List<Blot> = [],
+}
+
+pub fn Plan.new() -> Plan { Plan {} }
+
+pub fn Plan.add_row(edit self, text: Str) {
+  row = @tiles.size
+  squares = text.char_list().chunks(2).map(pair => pair.map(char => "{char}").join(""))
+  @tiles.push(squares.map(square => tile_of(square)))
+  @lines.append(lines_in(@tiles[row], row))
+  for column, square in squares {
+    at = Spot { column, row }
+    if mark_in(square) is some(mark) { @blots.push(Blot { at, mark }) }
+    if square == "@ " {
+      if @entrance is not none { fail BadPlan.second_entrance }
+      @entrance = at
     }
-
-    tiles.push(squares.map(square => tile_of(square)))
-    lines.append(lines_in(tiles[row], row))
   }
+}
 
-  [entrance] = entrances else fail BadPlan.not_one_entrance
-  Room { tiles, lines, entrance, blots }
+pub fn Plan.into_room(take self) -> Room {
+  entrance = @entrance else fail BadPlan.no_entrance
+  Room { tiles: @tiles, lines: @lines, entrance, blots: @blots }
 }
 
 table mark_in(square: Str) -> Mark? {
@@ -106,11 +128,12 @@ fn lines_in(tiles: [Tile], row: Int) -> List<List<Printed>> {
     }
 
     :letters(letters) = tile else continue
-    spelling.add(letters.trim())
+    spelling.add(letters)
     if next is :letters(_) { continue }
 
-    word = word_named(spelling) else fail BadPlan.unknown_word(spelling)
-    start = Spot { column: column + 1 - spelling.size.ceil_div(2), row }
+    // Only a word's last square may be padded.
+    word = word_named(spelling.trim()) else fail BadPlan.unknown_word(spelling.trim())
+    start = Spot { column: column + 1 - spelling.size / 2, row }
     spelling.clear()
     gap_after: Spot? = if next is :gap { Spot { column: column + 1, row } } else { none }
     line.push(Printed { word, start, gap_after })

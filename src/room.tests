@@ -43,7 +43,17 @@ test "a mistake in a plan is refused" {
   expect Room.from_plan("@ #") fails :unknown_square("#")
   expect Room.from_plan("@ OPEN__DRAGONS ") fails :unknown_word("DRAGONS")
   expect Room.from_plan(each("@ __OPEN", "@ OPEN__", "@ OPEN____DOORS ")) fails :stray_gap(_)
-  expect Room.from_plan(each("####", "@ @ ")) fails :not_one_entrance
+  expect Room.from_plan("####") fails :no_entrance
+  expect Room.from_plan(each("@ @ ", "@ \n@ ")) fails :second_entrance
+}
+
+test "a word has no space inside it, and doesn't run into the next" {
+  expect Room.from_plan("@ O PEN ") fails :unknown_word("O PEN")
+  expect Room.from_plan("@ RED DOORS ") fails :unknown_word("RED DOORS")
+}
+
+test "a square is two characters, however many bytes they take" {
+  expect Room.from_plan("@ ●~##") fails :unknown_square("●~")
 }
 
 // A word of the vocabulary, and what comes after it in a row.
