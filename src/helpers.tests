@@ -94,3 +94,16 @@ pub fn arrangements_of(room: Room) -> List<List<Blot>> {
 
   found
 }
+
+// A sound castle of one room, in eight lines.
+pub const pantry = """
+  room: The Pantry
+  hint: Cut off the NEVER.
+  solution: ljlllllk
+  ############################
+  ##          @         ##>>##
+  ##            o.      db  ##
+  ##OPEN__DOORS __NEVER ######
+  ############################
+
+  """

@@ -1,0 +1,159 @@
+// Reads the text of a castle, which anyone may have written. README.md teaches the format.
+import ./room { BadPlan, Plan, Room }
+
+pub const max_file_bytes = 1_000_000
+pub const max_rooms = 99
+
+// In squares.
+const max_width = 40
+const max_height = 30
+
+// The story, the hint and the solution are empty if they aren't given.
+pub data Chamber { name: Text, story: Text, hint: Text, solution: Text, room: Room }
+
+// It has no line if it's about the file as a whole.
+pub data Fault { line: Int?, message: Text }
+
+// Why a file can't be played: the first fault of each faulty room, or else one of the whole file.
+pub data Refusal { faults: List<Fault> }
+
+data Line { number: Int, text: Str }
+
+type Label = room | story | hint | solution
+
+pub fn read_chambers(contents: [u8]) -> List<Chamber> {
+  sections = sections_of(contents) catch fault { fail Refusal { faults: [fault] } }
+  var chambers = List<Chamber>(), faults = List<Fault>()
+  for section in sections {
+    chambers.push(read_chamber(section) catch fault {
+      faults.push(fault)
+      continue
+    })
+  }
+
+  if not faults.is_empty() { fail Refusal { faults } }
+  chambers
+}
+
+// Returns each room's lines, without the blank ones. Any before the first room are a section too.
+fn sections_of(contents: [u8]) -> List<List<Line>> {
+  text = contents.utf8() else {
+    before = contents.split('\n').list().find_where(line => line.utf8() is none)
+      else panic("no character has a line break in it")
+    fail Fault { line: none, message: "line {before + 1} isn't UTF-8 text" }
+  }
+
+  var sections = List<List<Line>>(), rooms = 0
+  for at, written in text.lines() {
+    if written.bytes.all(byte => byte == ' ') { continue }
+    line = Line { number: at + 1, text: written }
+    if line.label() == :room { rooms += 1 }
+    if line.label() == :room or sections.is_empty() { sections.push([]) }
+    sections[sections.size - 1].push(line)
+  }
+
+  if rooms == 0 {
+    fail Fault { line: none, message: "it has no rooms. A room begins with \"room: NAME\"" }
+  }
+
+  if rooms > max_rooms {
+    fail Fault { line: none, message: "it has {rooms} rooms, and {max_rooms} is the most" }
+  }
+
+  sections
+}
+
+fn Line.fault(self, message: Str) -> Fault { Fault { line: @number, message } }
+
+fn Line.label(self) -> Label? {
+  (name, some(_)) = @text.cut(':') else return none
+  Label.from_name(name)
+}
+
+// Returns what follows the label.
+fn Line.value(self, label: Label) -> Str {
+  rest = @text.trim_prefix("{label.name}:")
+  if not rest.is_empty() and not rest.starts_with(" ") {
+    fail @fault("\"{label.name}:\" needs a space after it")
+  }
+
+  rest.trim()
+}
+
+fn read_chamber(lines: [Line]) -> Chamber {
+  heading = lines[0]
+  var values = Map<Label, Text>(), plan = Plan()
+  for at, line in lines {
+    if line.text.chars.first_where(char => char.is_unsafe_to_print()) is some(char) {
+      fail line.fault("this line has a control character, U+{Int(char).hex(4).upper_ascii()}")
+    }
+
+    if heading.label() != :room { fail line.fault("a castle begins with \"room: NAME\"") }
+    if line.text.starts_with("#") {
+      add_row(edit plan, line, is_last: at == lines.size - 1)
+      continue
+    }
+
+    label = line.label() else fail line.fault(
+      "expected \"story:\", \"hint:\", \"solution:\" or a row that begins with #"
+    )
+    if values.has(label) {
+      fail line.fault("this is the room's second \"{label.name}:\" line")
+    }
+
+    if not plan.tiles.is_empty() {
+      fail line.fault("\"{label.name}:\" has to come before the plan")
+    }
+
+    values[label] = line.value(label)
+    if values.get(:room) == "" { fail line.fault("the room has no name") }
+  }
+
+  if plan.tiles.is_empty() { fail heading.fault("the room has no plan") }
+  room = plan.into_room() catch flaw { fail heading.fault(explain(flaw)) }
+  if not room.tiles.any(row => row.has(:stairs)) {
+    fail heading.fault("the plan has no stairs, >>")
+  }
+
+  Chamber {
+    name: values.get(:room) else panic("the first line gave the name"),
+    story: values.get(:story) else "",
+    hint: values.get(:hint) else "",
+    solution: values.get(:solution) else "",
+    room,
+  }
+}
+
+fn add_row(edit plan: Plan, line: Line, is_last: Bool) {
+  text = line.text.trim_end()
+  width = text.char_count()
+  if plan.tiles.size == max_height {
+    fail line.fault("a plan is at most {max_height} squares high")
+  }
+
+  if width > 2 * max_width {
+    fail line.fault("a plan is at most {max_width} squares wide")
+  }
+
+  if plan.tiles.first() is some(top) and width != 2 * top.size {
+    fail line.fault("this row has {width.with_noun("character")}, but the first has {2 * top.size}")
+  }
+
+  if width % 2 == 1 { fail line.fault("this row ends in half a square") }
+  is_edge = plan.tiles.is_empty() or is_last
+  plan.add_row(text) catch flaw { fail line.fault(explain(flaw)) }
+  row = plan.tiles[plan.tiles.size - 1]
+  if row.first() != :wall or row.last() != :wall or (is_edge and row.any(tile => tile != :wall)) {
+    fail line.fault("the plan needs wall, ##, all round its edge")
+  }
+}
+
+fn explain(flaw: BadPlan) -> Text {
+  match flaw {
+    :unknown_square(square) => "unknown square \"{square}\""
+    :unknown_word(word) => "unknown word \"{word}\""
+    :stray_gap(at) => "the gap at character {2 * at.column + 1} isn't between two words"
+    :no_entrance => "the plan has no apprentice, @"
+    :second_entrance => "this row has a second apprentice, @"
+  }
+}
