@@ -1,30 +1,7 @@
-import ./game { Direction, Game }
-import ./helpers { arrangements_of, play, solutions }
-import ./room { Blot, Spot }
+import ./game { Game }
+import ./helpers { arrangements_of, is_open, play, solutions }
+import ./room { Blot }
 import ./servants { clears }
-
-// Searches for a way to the stairs that rolls no blot.
-fn can_walk_out(edit game: Game, edit seen: Set<Spot>) -> Bool {
-  if game.is_won() { return true }
-  seen.add(game.now.apprentice)
-  for direction in Direction.all {
-    outcome = game.step(direction)
-    if outcome is :walked
-        and not seen.has(game.now.apprentice)
-        and can_walk_out(edit game, edit seen) {
-      return true
-    }
-
-    if outcome is :walked | :rolled(_) { _ = game.undo() }
-  }
-
-  false
-}
-
-fn is_open(room: Room) -> Bool {
-  var game = Game(room), seen = Set<Spot>()
-  can_walk_out(edit game, edit seen)
-}
 
 test "every room can be finished" {
   at = each(0..chambers.size)

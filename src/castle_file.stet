@@ -1,15 +1,17 @@
 // Reads the text of a castle, which anyone may have written. README.md teaches the format.
-import ./room { BadPlan, Plan, Room }
+import ./game { Direction, Outcome, keys_of, shortfall_of, way_on_foot }
+import ./room { BadPlan, Plan, Room, Tile }
 
 pub const max_file_bytes = 1_000_000
 pub const max_rooms = 99
+const max_solution_keys = 2_000
 
 // In squares.
 const max_width = 40
 const max_height = 30
 
-// The story, the hint and the solution are empty if they aren't given.
-pub data Chamber { name: Text, story: Text, hint: Text, solution: Text, room: Room }
+// The story and the hint are empty if they aren't given, and so is a draft's solution.
+pub data Chamber { name: Text, story: Text, hint: Text, solution: List<Direction>, room: Room }
 
 // It has no line if it's about the file as a whole.
 pub data Fault { line: Int?, message: Text }
@@ -21,11 +23,12 @@ data Line { number: Int, text: Str }
 
 type Label = room | story | hint | solution
 
-pub fn read_chambers(contents: [u8]) -> List<Chamber> {
+// A draft's rooms only have to be well formed. Any others have to pass both trials too.
+pub fn read_chambers(contents: [u8], is_draft: Bool) -> List<Chamber> {
   sections = sections_of(contents) catch fault { fail Refusal { faults: [fault] } }
   var chambers = List<Chamber>(), faults = List<Fault>()
   for section in sections {
-    chambers.push(read_chamber(section) catch fault {
+    chambers.push(read_chamber(section, is_draft) catch fault {
       faults.push(fault)
       continue
     })
@@ -80,7 +83,7 @@ fn Line.value(self, label: Label) -> Str {
   rest.trim()
 }
 
-fn read_chamber(lines: [Line]) -> Chamber {
+fn read_chamber(lines: [Line], is_draft: Bool) -> Chamber {
   heading = lines[0]
   var values = Map<Label, Text>(), plan = Plan()
   for at, line in lines {
@@ -119,7 +122,7 @@ fn read_chamber(lines: [Line]) -> Chamber {
     name: values.get(:room) else panic("the first line gave the name"),
     story: values.get(:story) else "",
     hint: values.get(:hint) else "",
-    solution: values.get(:solution) else "",
+    solution: if is_draft { [] } else { tried_solution(room, lines) },
     room,
   }
 }
@@ -155,5 +158,62 @@ fn explain(flaw: BadPlan) -> Text {
     :stray_gap(at) => "the gap at character {2 * at.column + 1} isn't between two words"
     :no_entrance => "the plan has no apprentice, @"
     :second_entrance => "this row has a second apprentice, @"
+  }
+}
+
+// Puts a room through both trials, and returns the steps that finish it.
+fn tried_solution(room: Room, lines: [Line]) -> List<Direction> {
+  heading = lines[0]
+  line = lines.first_where(each => each.label() == :solution)
+    else fail heading.fault("the room has no solution")
+  steps = steps_in(line)
+  match shortfall_of(room, steps) {
+    some(:refused(number, outcome)) => {
+      fail line.fault("step {number} of the solution is refused: {obstacle(outcome)}")
+    }
+    some(:stairs_not_reached) => fail line.fault("the solution doesn't reach the stairs")
+    none => {}
+  }
+
+  if way_on_foot(room) is some(way) {
+    fail heading.fault("the stairs can be reached without moving a blot: {keys_of(way)}")
+  }
+
+  steps
+}
+
+fn steps_in(line: Line) -> List<Direction> {
+  var steps = List<Direction>()
+  for key in line.value(:solution).chars {
+    at = Direction.all.find_where(direction => direction.key == key)
+      else fail line.fault("the solution has \"{key}\", but its keys are h, j, k and l")
+    steps.push(Direction.all[at])
+  }
+
+  if not 1 <= steps.size <= max_solution_keys {
+    fail line.fault("a solution has 1 to {max_solution_keys.with_commas()} keys")
+  }
+
+  steps
+}
+
+fn obstacle(outcome: Outcome) -> Text {
+  match outcome {
+    :barred(tile) => "the apprentice is stopped by {named(tile)}"
+    :stuck(tile) => "the blot is stopped by {named(tile)}"
+    :crowded => "the blot is stopped by another blot"
+    :already_left => "the stairs have already been reached"
+    :walked | :rolled(_) => panic("this step wasn't refused")
+  }
+}
+
+fn named(tile: Tile) -> Text {
+  match tile {
+    :wall => "a wall"
+    :moat => "the moat"
+    :stairs => "the stairs"
+    :letters(_) => "a word"
+    :thing(thing) => "a {thing.color.name} {thing.noun.singular}"
+    :floor | :gap => panic("the floor stops nothing")
   }
 }

@@ -1,8 +1,8 @@
-import ./helpers { pantry }
+import ./helpers { pantry, porch, steps_for }
 
 // Returns each fault of a file with its line, or none if it's accepted.
-fn faults_in(contents: [u8]) -> List<Text> {
-  _ = read_chambers(contents) catch refusal {
+fn faults_in(contents: [u8], is_draft: Bool = false) -> List<Text> {
+  _ = read_chambers(contents, is_draft) catch refusal {
     return refusal.faults.map(fault => {
       if fault.line is some(line) { "{line}: {fault.message}" } else { fault.message }
     })
@@ -20,12 +20,12 @@ fn pantry_with(number: Int, text: Str) -> Text {
 
 test "a room has its name, its hint, its solution and its plan" {
   room = Room.from_plan(pantry.lines()[3..].join("\n"))
-  expect read_chambers(pantry) == [
+  expect read_chambers(pantry, false) == [
     Chamber {
       name: "The Pantry",
       story: "",
       hint: "Cut off the NEVER.",
-      solution: "ljlllllk",
+      solution: steps_for("ljlllllk"),
       room,
     },
   ]
@@ -33,7 +33,7 @@ test "a room has its name, its hint, its solution and its plan" {
 
 test "rooms come in order, and their labels in any order" {
   told = pantry_with(2, "").replace("lk\n", "lk\nhint: room: ça\nstory:  #1: a tale\n")
-  chambers = read_chambers(told + pantry.replace("Pantry", "Larder"))
+  chambers = read_chambers(told + pantry.replace("Pantry", "Larder"), false)
   expect chambers.map(chamber => chamber.name) == ["The Pantry", "The Larder"]
   expect chambers[0].story == "#1: a tale" and chambers[0].hint == "room: ça"
   expect chambers[1].story == ""
@@ -42,7 +42,7 @@ test "rooms come in order, and their labels in any order" {
 test "blank lines, trailing spaces, Windows line ends and a byte-order mark don't matter" {
   line_end = each("", "   ") + each("\n", "\r\n", "\n\n", "\r\n  \r\n")
   text = each("", "\u{feff}") + each("", line_end) + pantry.replace("\n", line_end)
-  expect read_chambers(each(text, "{text.trim_end()}")) == read_chambers(pantry)
+  expect read_chambers(each(text, "{text.trim_end()}"), false) == read_chambers(pantry, false)
 }
 
 const unwalled = "the plan needs wall, ##, all round its edge"
@@ -88,7 +88,7 @@ const mistakes: List<(Int, Text, Text)> = [
 
 test "a fault is told in plain words, with its line" {
   (number, text, fault) = mistakes[each(0..mistakes.size)]
-  expect faults_in(pantry_with(number, text)) == [fault]
+  expect faults_in(pantry_with(number, text), is_draft: each(false, true)) == [fault]
 }
 
 test "each faulty room gets its first fault, and no other" {
@@ -114,7 +114,7 @@ test "a plan is at most 40 squares wide and 30 high" {
 }
 
 test "a castle has 1 to 99 rooms" {
-  expect read_chambers(pantry.repeat(99)).size == 99
+  expect read_chambers(pantry.repeat(99), false).size == 99
   expect faults_in(pantry.repeat(100)) == ["it has 100 rooms, and 99 is the most"]
   expect faults_in(each("", "\n \n", "\u{feff}", "a poem\n####", "\x00\x1b"))
     == [`it has no rooms. A room begins with "room: NAME"`]
@@ -122,4 +122,42 @@ test "a castle has 1 to 99 rooms" {
 
 test "a file has to be UTF-8" {
   expect faults_in(concat([pantry, "room: Caf", [0xe9], "\n"])) == ["line 9 isn't UTF-8 text"]
+}
+
+const refused = "of the solution is refused:"
+
+// What's written in place of the Pantry's solution, and the fault.
+const bad_solutions: List<(Text, Text)> = [
+  ("", "1: the room has no solution"),
+  ("solution:", "3: a solution has 1 to 2,000 keys"),
+  ("solution: ljulllllk", `3: the solution has "u", but its keys are h, j, k and l`),
+  ("solution: lj lllllk", `3: the solution has " ", but its keys are h, j, k and l`),
+  ("solution: k", "3: step 1 {refused} the apprentice is stopped by a wall"),
+  ("solution: jj", "3: step 2 {refused} the apprentice is stopped by a word"),
+  ("solution: ljjllllk", "3: step 3 {refused} the blot is stopped by a wall"),
+  ("solution: jllll", "3: step 5 {refused} the blot is stopped by a blue door"),
+  ("solution: ljlllllkj", "3: step 9 {refused} the stairs have already been reached"),
+  ("solution: ljlllll", "3: the solution doesn't reach the stairs"),
+]
+
+test "a solution has to reach the stairs on its last key with no step refused, unless in a draft" {
+  (line, fault) = bad_solutions[each(0..bad_solutions.size)]
+  expect faults_in(pantry_with(3, line)) == [fault]
+  expect read_chambers(pantry_with(3, line), is_draft: true)[0].solution.is_empty()
+}
+
+test "a solution has at most 2,000 keys" {
+  expect faults_in(pantry_with(3, "solution: {"hl".repeat(996)}ljlllllk")).is_empty()
+  expect faults_in(pantry_with(3, "solution: {"hl".repeat(996)}ljlllllkj"))
+    == ["3: a solution has 1 to 2,000 keys"]
+}
+
+test "a room that can be finished by walking alone is refused, unless in a draft" {
+  expect faults_in(porch) == ["1: the stairs can be reached without moving a blot: lllllllllllllll"]
+  expect faults_in(porch, is_draft: true).is_empty()
+}
+
+test "OPEN HOUNDS leaves a hound in the way" {
+  expect faults_in(pantry.replace("DOORS ", "HOUNDS").replace("db", "hb"))
+    == ["3: step 6 {refused} the apprentice is stopped by a blue hound"]
 }

@@ -1,17 +1,19 @@
 // Play in one room: walking, rolling blots, and taking moves back.
-part arrangement
+part arrangement, trials
 
 import ./room { Blot, Printed, Room, Spot, Tile }
 import ./sentences { Mark, Marked, Sentence, cut_at_periods, sentences_of }
 import ./servants { Fixture, Servants, Verdict, leave_clear, verdicts_on }
 import ./words { Token }
 
-pub table Direction | across: Int | down: Int {
-  north             | 0           | -1
-  south             | 0           | 1
-  west              | -1          | 0
-  east              | 1           | 0
+pub table Direction | across: Int | down: Int | key: Char {
+  north             | 0           | -1        | 'k'
+  south             | 0           | 1         | 'j'
+  west              | -1          | 0         | 'h'
+  east              | 1           | 0         | 'l'
 }
+
+pub fn keys_of(steps: [Direction]) -> Text { steps.map(step => "{step.key}").join("") }
 
 pub fn next_to(spot: Spot, direction: Direction) -> Spot {
   Spot { column: spot.column + direction.across, row: spot.row + direction.down }

@@ -1,4 +1,4 @@
-import ./helpers { play }
+import ./helpers { is_open, play }
 import ./servants { Thing }
 import ./words { written }
 
@@ -104,4 +104,37 @@ test "undo retraces every move, and a restart too" (directions: List<Direction>)
   expect game.now == seen[0]
   if seen.last() != game.now { seen.push(game.now) }
   for at, position in reverse seen { expect game.now == position and game.undo() == (at > 0) }
+}
+
+test "a way on foot may need a bell or a post to be stood on, and is a shortest one" {
+  ringing = "OPEN__DOORS __IF__BELLS __RING\n"
+  expect way_on_foot(Room.from_plan(ringing + "@   db>>")) is none
+  expect way_on_foot(Room.from_plan(ringing + "@   db>>\n  erdb  ")).map(way => keys_of(way))
+    == "jlllk"
+
+  // The red guard is sent away too late to stop him watching, so his post has to be taken.
+  watching = "OPEN__DOORS __UNLESS__GUARDS__WATCH _.DISMISS __GUARDS\n"
+  expect way_on_foot(Room.from_plan(watching + "@ mrdb>>")) == [:east, :east, :east]
+  expect way_on_foot(Room.from_plan(watching + "@ mr  db>>")) is none
+}
+
+const yard_squares: List<Text> = ["  ", "  ", "##", "o,", "er", "eb", "dr", "gb", "br", "mr", "mb"]
+
+test "among any things, a way on foot is found just when there is one" (choices: [u8; 10]) {
+  yard = choices.map(choice => yard_squares[choice % yard_squares.size])
+  room = Room.from_plan("""
+    OPEN__DOORS __IF__RED __BELLS __RING##OPEN__GATES __UNLESS__RED __GUARDS__WATCH ##
+    LOWER __BRIDGES __UNLESS__BLUE__BELLS __RING##DISMISS __RED __GUARDS##
+    ########
+    @ {yard[..3].join("")}
+    {yard[3..7].join("")}
+    {yard[7..].join("")}>>
+    """)
+  found = way_on_foot(room)
+  expect (found is not none) == is_open(room)
+  if found is some(way) {
+    var game = Game(room)
+    for direction in way { expect game.step(direction) == :walked }
+    expect game.is_won()
+  }
 }

@@ -1,7 +1,7 @@
 import extra/tui { Frame }
 import ./board
 import ./game { Direction, Game, Outcome }
-import ./room { Blot, Room }
+import ./room { Blot, Room, Spot }
 import ./sentences { Marked, Sentence, sentences_of }
 import ./words { Token, word_named }
 
@@ -36,6 +36,8 @@ pub fn play(edit game: Game, keys: Str) -> Outcome? {
   outcome
 }
 
+pub fn steps_for(keys: Str) -> List<Direction> { keys.char_list().map(key => direction_for(key)) }
+
 pub fn direction_for(key: Char) -> Direction {
   match key {
     'h' => :west
@@ -44,6 +46,29 @@ pub fn direction_for(key: Char) -> Direction {
     'l' => :east
     else => panic("{key} isn't a direction")
   }
+}
+
+// Searches for a way to the stairs that rolls no blot.
+fn can_walk_out(edit game: Game, edit seen: Set<Spot>) -> Bool {
+  if game.is_won() { return true }
+  seen.add(game.now.apprentice)
+  for direction in Direction.all {
+    outcome = game.step(direction)
+    if outcome is :walked
+        and not seen.has(game.now.apprentice)
+        and can_walk_out(edit game, edit seen) {
+      return true
+    }
+
+    if outcome is :walked | :rolled(_) { _ = game.undo() }
+  }
+
+  false
+}
+
+pub fn is_open(room: Room) -> Bool {
+  var game = Game(room), seen = Set<Spot>()
+  can_walk_out(edit game, edit seen)
 }
 
 pub fn drawn(game: Game, size: (Int, Int)) -> Frame {
@@ -105,5 +130,18 @@ pub const pantry = """
   ##            o.      db  ##
   ##OPEN__DOORS __NEVER ######
   ############################
+
+  """
+
+// Its solution works, but so does walking straight to the stairs.
+pub const porch = """
+  room: The Porch
+  solution: jlkllllllllllllll
+  ####################################
+  ##@                         erdb>>##
+  ##  o,                    ##########
+  ##                        ##########
+  ##OPEN__DOORS __IF__BELLS __RING####
+  ####################################
 
   """
