@@ -1,5 +1,6 @@
 // The player's way through the castle. This module knows nothing about the screen.
-import ./castle { Chamber, chambers }
+import ./castle { chambers }
+import ./castle_file { Chamber }
 import ./game { Direction, Game, Position }
 import ./narration
 

@@ -1,273 +1,11 @@
-// The castle's rooms. room.stet explains the floor plans, which are read when the program is built.
-import ./room { Room }
+// The built-in castle. It's an ordinary castle file, which is read and tried when the program is
+// built. Each of its rooms adds one idea to those before it.
+import ./castle_file { Chamber, read_chambers }
 
-pub data Chamber { name: Text, story: Text, hint: Text, room: Room }
+pub const built_in_file: [u8] = embed "castle.txt"
 
-// In the order that they're visited. Each adds one idea to those before it.
-pub const chambers: List<Chamber> = [
-  gatehouse,
-  drawbridge,
-  scullery,
-  guardroom,
-  kennels,
-  belfry,
-  gallery,
-  watchtower,
-  portcullis,
-  armory,
-  postern,
-  buttery,
-  throne_room,
-]
+pub const chambers: List<Chamber> = read_built_in()
 
-fn plan(drawing: Str) -> Room {
-  Room.from_plan(drawing) catch e { panic("bad plan: {e}") }
-}
-
-const gatehouse = Chamber {
-  name: "The Gatehouse",
-  story: "You've brought the printer's proofs to a castle where the orders are written "
-    + "on the floor. Roll that blot into a gap, and see what the servants make of it.",
-  hint: "RED describes the gates as well as the doors. A comma before AND would stop it.",
-  room: plan("""
-    ##################################################
-    ##                                    ##        ##
-    ##  @           o,                    dr        ##
-    ##                                    ##        ##
-    ##  OPEN__RED __DOORS __AND __GATES   ####gr######
-    ##                                    ##    ##>>##
-    ##                                    db    gb  ##
-    ##################################################
-    """),
-}
-
-const drawbridge = Chamber {
-  name: "The Drawbridge",
-  story: "Two orders have run together, and the servants ignore nonsense. A blot with a "
-    + "tail hatches into a comma, but a round one hatches into a period.",
-  hint: "End the first order where it ought to end. Blots can be rolled upward too.",
-  room: plan("""
-    ##########################################################
-    ##                                        ~~~~##        ##
-    ##  LOWER __BRIDGES __DISMISS __GUARDS    ~~~~##    >>  ##
-    ##                                        ~~~~##        ##
-    ##        ##                o.            ~~~~####mb######
-    ##  @     ##                              brbr          ##
-    ##        ##                              ~~~~          ##
-    ##########################################################
-    """),
-}
-
-const scullery = Chamber {
-  name: "The Scullery",
-  story: "The cook wants her blue doors shut, and a later order overrules an earlier "
-    + "one. Not every sentence deserves to be fixed.",
-  hint: "A comma in the wrong place turns a whole sentence into nonsense.",
-  room: plan("""
-    ################################################
-    ####OPEN__DOORS __AND __GATES ##################
-    ##                                ##          ##
-    ##    @           o,              dr    ##    ##
-    ##                                ##    ##    ##
-    ##      SHUT__BLUE__DOORS         ########gb####
-    ##                                ##    ##    ##
-    ##                                ##>>  db    ##
-    ################################################
-    """),
-}
-
-const guardroom = Chamber {
-  name: "The Guardroom",
-  story: "The captain has put his period on the wrong side of NEVER. Push a mark out of "
-    + "its gap, and it curls up into a blot again.",
-  hint: "NEVER has to belong to somebody. Let it be the hounds.",
-  room: plan("""
-    ################################################################
-    ##    ##                                              ##      ##
-    ##>>  mr                                      @       hb      ##
-    ##    ##                                              ##  hr  ##
-    ########DISMISS __GUARDS__NEVER _.DISMISS __HOUNDS##############
-    ########                                              ##      ##
-    ########                                              hr      ##
-    ########                                              ##  hb  ##
-    ################################################################
-    """),
-}
-
-const kennels = Chamber {
-  name: "The Kennels",
-  story: "The kennel master began so well, and then he went on. If only he had known "
-    + "where to stop.",
-  hint: "A period can cut off the tail of a sentence, and leave it as nonsense.",
-  room: plan("""
-    ################################################################
-    ##########################OPEN__GATES ##########################
-    ##      ##    ##                                        ##    ##
-    ##  >>  gr    hb                  o.              @     gb  hr##
-    ##      ##    ##                                        ##    ##
-    ################DISMISS __HOUNDS__AND __SHUT__RED __GATES ######
-    ################                                        ##    ##
-    ################                                        gr  hb##
-    ################################################################
-    """),
-}
-
-const belfry = Chamber {
-  name: "The Belfry",
-  story: "A bell rings while you or a blot stands on it. One of these two commands will "
-    + "have to wait for the bell, and you choose which.",
-  hint: "You can step from the bell to the bridge, but not from the bell to the guard.",
-  room: plan("""
-    ################################################################
-    ##                                                            ##
-    ##    @                   o.                                  ##
-    ##                                                            ##
-    ##  LOWER __BRIDGES __IF__BELLS __RING__DISMISS __GUARDS      ##
-    ##                                                            ##
-    ##                            er                              ##
-    ##~~~~~~~~~~~~~~~~~~~~~~~~~~~~bb~~~~~~~~~~~~~~~~~~~~~~~~~~~~~~##
-    ##~~~~~~~~~~~~~~~~~~~~~~~~              mr      >>##~~~~~~~~~~##
-    ################################################################
-    """),
-}
-
-const gallery = Chamber {
-  name: "The Long Gallery",
-  story: "The doors are waiting for the bell, and the bell is behind the doors. The "
-    + "household has been stuck like this since Tuesday.",
-  hint: "A condition doesn't reach back past a comma and an AND. Then ring with a blot.",
-  room: plan("""
-    ##############################################################
-    ##                                                          ##
-    ##  @                   o,                                  ##
-    ##                                                          ##
-    ##  OPEN__DOORS __AND __LOWER __BRIDGES __IF__BELLS __RING  ##
-    ##                                                          ##
-    ##########db##############################~~~~br~~~~~~~~~~~~##
-    ##                        ################~~~~br~~~~~~~~~~~~##
-    ##      ##    o,      eb  ################~~          >>  ~~##
-    ##                        ################~~~~~~~~~~~~~~~~~~##
-    ##############################################################
-    """),
-}
-
-const watchtower = Chamber {
-  name: "The Watchtower",
-  story: "Nobody can reach the lookout on his island, except in writing. One guard at "
-    + "his post is enough to count as watching.",
-  hint: "Free the gates from the condition, fetch the comma, and send the lookout home.",
-  room: plan("""
-    ######################################################################
-    ##                                        ##          ##~~~~######~~##
-    ##  DISMISS __RED __HOUNDS__AND __GUARDS  ##          ##~~~~##mb##~~##
-    ##                                        gb    o,    ##~~~~######~~##
-    ##                                        ##          ##~~~~~~~~~~~~##
-    ##  @           o.                        ################~~~~      ##
-    ##                                                        ~~~~  >>  ##
-    ##OPEN__GATES __UNLESS__GUARDS__WATCH __LOWER __BRIDGES   ~~~~##gr####
-    ##                                                        brbr      ##
-    ##                                                        ~~~~      ##
-    ######################################################################
-    """),
-}
-
-const portcullis = Chamber {
-  name: "The Portcullis",
-  story: "Raising a gate opens it, and raising a bridge does quite the opposite. There's "
-    + "no spare ink here, but not every comma is earning its keep.",
-  hint: "Without its comma, the second order raises only the red bridges.",
-  room: plan("""
-    ##############################################################
-    ######LOWER __BRIDGES ########################################
-    ##                                          ##  ~~~~~~      ##
-    ##                                          gr  ~~~~~~  >>  ##
-    ######RAISE __RED __GATES _,AND __BRIDGES ####  ~~~~~~      ##
-    ##                                          ##  ~~~~~~##hb####
-    ##                                          ##  bbbbbb      ##
-    ##  @                                       ##  ~~~~~~##mb####
-    ##  DISMISS __RED __GUARDS__AND __HOUNDS    ##  ~~~~~~      ##
-    ##                                          ##  brbrbr      ##
-    ##############################################################
-    """),
-}
-
-const armory = Chamber {
-  name: "The Armory",
-  story: "Three faulty orders, and only two blots. Work out your way to the stairs "
-    + "before you spend them.",
-  hint: "You can do without the bridges and the blue gates. Go in by the blue door.",
-  room: plan("""
-    ############################################################################
-    ##                                              ~~~~    ##      ##        ##
-    ##  OPEN__RED __DOORS __AND __GATES             brbr    gb      hr        ##
-    ##                                              ~~~~    ##      ########  ##
-    ##                o,                            ############hb####        ##
-    ##                                              ##      ##      ##    >>  ##
-    ##  DISMISS __BLUE__GUARDS__AND __HOUNDS        dr      gb      mr        ##
-    ##                                              ############gr########db####
-    ##  @                     o.                    ##      ##      ~~~~      ##
-    ##                                              db      hr      bbbb      ##
-    ##LOWER __BRIDGES __NEVER __OPEN__BLUE__DOORS   ##      ##      ~~~~      ##
-    ############################################################################
-    """),
-}
-
-const postern = Chamber {
-  name: "The Postern",
-  story: "You'll need this comma twice. The servants may be literal, but they have never "
-    + "yet shut a gate on anyone, or on any blot.",
-  hint: "When the comma has opened the gates, keep pushing.",
-  room: plan("""
-    ######################################################
-    ##                                            ########
-    ##  @       o,                                ########
-    ##                                            ########
-    ####OPEN__RED __DOORS __AND __GATES ######gb##########
-    ######################gb################      ##    ##
-    ##                                            ##>>  ##
-    ##                                            ##    ##
-    ##                                            ####hb##
-    ##  DISMISS __RED __GUARDS__AND __HOUNDS            ##
-    ##                                            ########
-    ######################################################
-    """),
-}
-
-const buttery = Chamber {
-  name: "The Buttery",
-  story: "Doors or bridges, says the butler, and never both. A comma is no use to his "
-    + "sentence, but ink is good for more than writing.",
-  hint: "Open the door and leave the spare blot in the doorway. Then move the period.",
-  room: plan("""
-    ##############################################################
-    ##                                        ##      ~~~~      ##
-    ##  @       o.                            ##      brbr  >>  ##
-    ##                                        ##      ~~~~      ##
-    ##  OPEN__DOORS __NEVER __LOWER __BRIDGES ##      ~~~~########
-    ##                                        ##      ~~~~########
-    ##                            o,          db      ~~~~########
-    ##                                        ##      ~~~~########
-    ##############################################################
-    """),
-}
-
-const throne_room = Chamber {
-  name: "The Throne Room",
-  story: "The Queen is just past the steward's masterpiece. Four things need doing and you "
-    + "have three blots, so one of them will have to work twice.",
-  hint: "Ring the bell with a comma, which frees the other. The period is for the gates.",
-  room: plan("""
-    ############################################################################
-    ##DISMISS __RED __GUARDS__AND __HOUNDS####            ########~~~~######~~##
-    ##                                      ##  o.    eb  ########~~~~##mb##~~##
-    ##                            o,        db            ########~~~~######~~##
-    ##                                      ##            ########~~~~~~~~~~~~##
-    ##                                      ######################~~    >>    ##
-    ##OPEN__DOORS __AND __LOWER __BRIDGES __IF__BELLS __RING####~~~~####gr######
-    ##                                                          ~~~~##        ##
-    ##  @     o,                                                ~~~~######hb####
-    ##                                                          brbr          ##
-    ##SUMMON__HOUNDS__UNLESS__GUARDS__WATCH __OPEN__GATES ######~~~~          ##
-    ############################################################################
-    """),
+fn read_built_in() -> List<Chamber> {
+  read_chambers(built_in_file, is_draft: false) catch e { panic("castle.txt is faulty: {e}") }
 }

@@ -1,6 +1,6 @@
 import ./game { Game }
 import ./helpers { arrangements_of, is_open, play, solutions }
-import ./room { Blot }
+import ./room { Blot, Room }
 import ./servants { clears }
 
 test "every room can be finished" {
@@ -13,23 +13,28 @@ test "no room can be finished without rolling a blot" {
   expect not is_open(chambers[each(0..chambers.size)].room)
 }
 
+fn room_named(name: Str) -> Room {
+  chambers.first_where(chamber => chamber.name == "The {name}")?.room else panic("no room {name}")
+}
+
 // Returns the ways of marking a room's gaps that open a way to its stairs.
 fn answers_to(room: Room) -> List<List<Blot>> {
   arrangements_of(room).filter(blots => is_open(Room { ..room, blots }))
 }
 
 test "in these rooms, just one gap will do" {
-  expect answers_to(each(gatehouse, drawbridge, guardroom, kennels, belfry, portcullis).room).size
-    == 1
+  name = each("Gatehouse", "Drawbridge", "Guardroom", "Kennels", "Belfry", "Portcullis")
+  expect answers_to(room_named(name)).size == 1
 }
 
 test "the armory has too few blots for its three orders, and one way to spend them" {
-  expect armory.room.blots.size == 2 and armory.room.lines.size == 3
-  expect answers_to(armory.room).size == 1
+  armory = room_named("Armory")
+  expect armory.blots.size == 2 and armory.lines.size == 3
+  expect answers_to(armory).size == 1
 }
 
 test "in these rooms, no one arrangement is enough" {
-  expect answers_to(each(gallery, postern, buttery).room).is_empty()
+  expect answers_to(room_named(each("Long Gallery", "Postern", "Buttery"))).is_empty()
 }
 
 test "no arrangement asks the servants for something that can't be done" {

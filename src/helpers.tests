@@ -1,6 +1,7 @@
 import extra/tui { Frame }
 import ./board
-import ./game { Direction, Game, Outcome }
+import ./castle { chambers }
+import ./game { Direction, Game, Outcome, keys_of }
 import ./room { Blot, Room, Spot }
 import ./sentences { Marked, Sentence, sentences_of }
 import ./words { Token, word_named }
@@ -88,22 +89,7 @@ pub fn squares_of(game: Game) -> List<List<Text>> {
 }
 
 // The keys that finish each room of the castle.
-pub const solutions: List<Text> = [
-  "llllllllkljjkllllllllljljjjllk",
-  "kklllljjllllllllklkhhhhjhkjjlllllllllllllllkkkl",
-  "klllllljjklllllllllkllljjjjjhhh",
-  "jhhhhhhhjkllllljjhhhhhhhhjhkhhhhkkkhhhhhhh",
-  "hhhhhhhhkhjjkhhhhhhhhhhhhhh",
-  "lllllllllllllllkljjhhhjjjhjjlllllllll",
-  "klllllllllljljhhhhkhjhhhhjjljjjlllllkhhhhhkklllllllllllllllllljjjllll",
-  "klllllljljhkhjkkklllllllllllllllkllljhhhhhhhhhhhjhkjjjlljjlllllllllllllllllkk",
-  "kkllllkkllllllljjjjkkkklllllllllljjjlllllkkk",
-  "kllllkkkllllllkljjllljjhhhjjllllllllllllllllklkkkkkklllllljjjh",
-  "llllllllkljjjjjjhjllkljllllllljlllllkkkh",
-  "lllllkljjlllljjjllllllllkhhhhhhhhhhhhkjhhhhkklllllllkljlllljjjllllllkkkkllllll",
-  "lllljlkklllkkkkllllllllllllllkhhkhjljhhhkhjjhjlkljjjjhjlkljkkhkkkklljllllkhhhhhh"
-    + "jjjjhhhhhhhhhhhhkkkkhkllllljlkjjjlljjjjlllllllllllllllllllllkkhkk",
-]
+pub const solutions: List<Text> = chambers.map(chamber => keys_of(chamber.solution))
 
 // Returns every way of putting none, some or all of a room's blots in its gaps.
 pub fn arrangements_of(room: Room) -> List<List<Blot>> {
