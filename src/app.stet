@@ -1,10 +1,10 @@
 // The player's way through the castle. This module knows nothing about the screen.
-import ./castle { chambers }
-import ./castle_file { Chamber }
+import ./castle { Castle }
+import ./castle_file { Chamber, max_rooms }
 import ./game { Direction, Game, Position }
 import ./narration
 
-pub type RoomNumber = Int where 0 <= it < chambers.size
+pub type RoomNumber = Int where 0 <= it < max_rooms
 
 pub type Page = floor | handbook | plan(selected: RoomNumber) | ending
 
@@ -12,9 +12,11 @@ pub type Page = floor | handbook | plan(selected: RoomNumber) | ending
 pub type Progress = untouched | begun | finished
 
 pub type App {
+  // This and the games are frozen because the whole app is copied at every key.
+  pub readonly castle: Frozen<Castle>,
   pub page: Page = :floor,
   pub readonly number: RoomNumber,
-  // One for each room. They're frozen because the whole app is copied at every key.
+  // One for each room.
   pub readonly games: List<Frozen<Game>>,
   pub readonly finished: Set<RoomNumber> = Set(),
   // The rooms whose hints have been asked for.
@@ -23,9 +25,12 @@ pub type App {
   // What came of the last key.
   pub readonly notice: Text = "",
 }
+  claim @number < @games.size
+  claim every method { identical(@castle, old @castle) }
+
   // The words and walls that are played with are those of each room's plan.
-  claim @games.size == chambers.size
-  claim every number, game in @games { identical(game.room, chambers[number].room) }
+  claim @games.size == @castle.chambers.size
+  claim every number, game in @games { identical(game.room, @castle.chambers[number].room) }
 
   // A room is ticked off when the apprentice stands on its stairs, and then stays so.
   claim every method {
@@ -44,35 +49,38 @@ pub type App {
 
   // Nothing changes a room but the one that the apprentice is then in.
   claim every method {
-    every number: RoomNumber {
+    every number in 0..@games.size {
       if number != @number { identical(@games[number], old @games[number]) }
     }
   }
 
   // Apart from a move, an undo or a restart, a room changes only if it's entered on its stairs.
   claim every method except [step, undo, restart] {
-    every number: RoomNumber {
+    every number in 0..@games.size {
       if not (old @games[number]).is_won() { identical(@games[number], old @games[number]) }
     }
   }
 
   // Only an undo forgets a position, in any room.
   claim every method except [undo] {
-    every number: RoomNumber {
+    every number in 0..@games.size {
       positions_in(old @games[number]).is_prefix_of(positions_in(@games[number]))
     }
   }
 
 spec fn positions_in(game: Game) -> [Position] { game.past + [game.now] }
 
-pub fn App.new() -> App {
-  App { number: 0, games: chambers.map(chamber => Frozen.of(Game(chamber.room))) }
+pub fn App.new(take castle: Castle) -> App {
+  games = castle.chambers.map(chamber => Frozen.of(Game(chamber.room)))
+  App { castle: Frozen.of(castle), number: 0, games }
 }
 
 // Returns the game in the room that the apprentice is in.
 pub fn App.game(self) -> read Game { @games[@number].value }
 
-pub fn App.chamber(self) -> read Chamber { chambers[@number] }
+pub fn App.chamber(self) -> read Chamber { @castle.chambers[@number] }
+
+pub fn App.room_count(self) -> Size { @games.size }
 
 pub fn App.progress_in(self, number: RoomNumber) -> Progress {
   if @finished.has(number) { return :finished }
@@ -127,15 +135,15 @@ pub fn App.give_hint(edit self) {
   }
 
   @hinted.add(@number)
-  @notice = chambers[@number].hint
+  @notice = if @chamber().hint.is_empty() { "This room has no hint." } else { @chamber().hint }
 }
 
 // Goes on from the stairs to the next room that's unfinished, coming round to any that were
 // skipped.
 pub fn App.climb_stairs(edit self) {
   if not @game().is_won() { return }
-  for ahead in 1..chambers.size {
-    next = (@number + ahead) % chambers.size
+  for ahead in 1..@room_count() {
+    next = (@number + ahead) % @room_count()
     if not @finished.has(next) { return @enter(next) }
   }
 
@@ -144,6 +152,8 @@ pub fn App.climb_stairs(edit self) {
 
 // A room is found as it was left, unless that was on its stairs. Then it's restarted.
 pub fn App.enter(edit self, number: RoomNumber) {
+  require number < @room_count()
+
   spec left = old @games[number].value
   claim @number == number
   claim if left.is_won() {
@@ -169,7 +179,7 @@ pub fn App.request_quit(edit self) -> Bool {
       or (@finished.is_empty() and every game in @games { game.past.is_empty() }))
   claim @is_asking_to_quit == not result
 
-  has_work = any number in 0..chambers.size { @progress_in(number) != :untouched }
+  has_work = any number in 0..@room_count() { @progress_in(number) != :untouched }
   @is_asking_to_quit = has_work and @page is not :ending
   not @is_asking_to_quit
 }

@@ -1,5 +1,4 @@
-import ./castle { chambers }
-import ./helpers { drawn, play, solutions, squares_of }
+import ./helpers { chambers, drawn, play, solutions, squares_of }
 import ./room { Blot, Room }
 
 const cell = """

@@ -1,11 +1,21 @@
-// The built-in castle. It's an ordinary castle file, which is read and tried when the program is
-// built. Each of its rooms adds one idea to those before it.
-import ./castle_file { Chamber, read_chambers }
+// A castle that's ready to be played.
+import ./castle_file { Chamber, max_rooms, read_chambers }
 
+pub type Origin = built_in | file
+
+pub type Castle { pub readonly origin: Origin, pub readonly chambers: List<Chamber> }
+  claim 1 <= @chambers.size <= max_rooms
+
+pub fn Castle.from_file(contents: [u8], origin: Origin) -> Castle {
+  Castle { origin, chambers: read_chambers(contents, is_draft: false) }
+}
+
+// An ordinary castle file, which is read and tried when the program is built. Each of its rooms
+// adds one idea to those before it.
 pub const built_in_file: [u8] = embed "castle.txt"
 
-pub const chambers: List<Chamber> = read_built_in()
+pub const built_in: Castle = read_built_in()
 
-fn read_built_in() -> List<Chamber> {
-  read_chambers(built_in_file, is_draft: false) catch e { panic("castle.txt is faulty: {e}") }
+fn read_built_in() -> Castle {
+  Castle.from_file(built_in_file, :built_in) catch e { panic("castle.txt is faulty: {e}") }
 }

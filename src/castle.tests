@@ -1,5 +1,5 @@
 import ./game { Game }
-import ./helpers { arrangements_of, is_open, play, solutions }
+import ./helpers { arrangements_of, chambers, is_open, play, solutions }
 import ./room { Blot, Room }
 import ./servants { clears }
 

@@ -1,6 +1,7 @@
 import extra/tui { Frame }
 import ./board
-import ./castle { chambers }
+import ./castle { built_in }
+import ./castle_file { Chamber }
 import ./game { Direction, Game, Outcome, keys_of }
 import ./room { Blot, Room, Spot }
 import ./sentences { Marked, Sentence, sentences_of }
@@ -87,6 +88,8 @@ pub fn squares_of(game: Game) -> List<List<Text>> {
     List.filled_by(width, at => (chars.get(2 * at) else " ") + (chars.get(2 * at + 1) else " "))
   })
 }
+
+pub const chambers: List<Chamber> = built_in.chambers
 
 // The keys that finish each room of the castle.
 pub const solutions: List<Text> = chambers.map(chamber => keys_of(chamber.solution))

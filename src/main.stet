@@ -7,6 +7,7 @@ import screen_io { ScreenIo }
 import terminal
 import extra/term_ui as ui
 import ./app { App }
+import ./castle { built_in }
 import ./view
 
 // Roll ink blots into a castle's written orders, and change what its servants do.
@@ -31,7 +32,7 @@ fn run_on_screen(edit app: App) -> ui.Ending {
 
 fn main() -> u8 {
   _ = cli.read<Options>("commas") catch e { return cli.report(e) }
-  var app = App.new()
+  var app = App.new(built_in)
   ending = run_on_screen(edit app) catch e {
     return io.report(1, "commas: can't use the terminal: {e}")
   }

@@ -1,6 +1,5 @@
-import ./castle { chambers }
 import ./game { Direction }
-import ./helpers { direction_for, solutions, squares_of }
+import ./helpers { chambers, direction_for, solutions, squares_of }
 import ./room { Room }
 
 // Returns what's said of each step.

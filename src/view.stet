@@ -4,7 +4,7 @@ import extra/tui { Run, Style }
 import ./app { App, Progress, RoomNumber }
 import ./board
 import ./brackets { bracket_passage }
-import ./castle { chambers }
+import ./castle { Castle }
 import ./game { Direction, Game }
 import ./sentences { Passage }
 import ./servants { Verdict }
@@ -108,7 +108,7 @@ fn quit_question(edit app: App, columns: Size, indent: Size) {
 }
 
 fn floor_page(edit app: App, columns: Int, rows: Int) {
-  draw_floor(app.number, app.game(), app.notice, columns, rows)
+  draw_floor(app.castle.value, app.number, app.game(), app.notice, columns, rows)
 
   for direction in Direction.all {
     for key in keys_for(direction) {
@@ -129,10 +129,18 @@ fn is_backspace_pressed() -> Bool {
   ui.is_pressed(:backspace) or ui.is_pressed(:char('h'), mods: :ctrl)
 }
 
-fn draw_floor(number: RoomNumber, game: Game, notice: Str, columns: Int, rows: Int) {
+fn draw_floor(
+  castle: Castle,
+  number: RoomNumber,
+  game: Game,
+  notice: Str,
+  columns: Int,
+  rows: Int,
+) {
   is_roomy = columns >= page_width and rows >= full_height
-  title(chambers[number].name, "room {number + 1} of {chambers.size}")
-  if is_roomy { ui.text(chambers[number].story) }
+  chamber = castle.chambers[number]
+  title(chamber.name, "room {number + 1} of {castle.chambers.size}")
+  if is_roomy { ui.text(chamber.story) }
 
   // The room is the part that shrinks when there isn't space for everything.
   ui.canvas(
@@ -167,7 +175,7 @@ fn handbook_page(edit app: App, columns: Int) {
     for (topic, rule) in handbook { labeled_row(topic, heading, [Run { text: rule }], columns) }
     ui.label("")
     ui.text(app.chamber().story)
-    if app.hinted.has(app.number) {
+    if app.hinted.has(app.number) and not app.chamber().hint.is_empty() {
       labeled_row("Hint", heading, [Run { text: app.chamber().hint }], columns)
     }
   })
@@ -178,12 +186,12 @@ fn handbook_page(edit app: App, columns: Int) {
 }
 
 fn plan_page(edit app: App, selected: RoomNumber) {
-  title("The castle", "{app.finished.size} of {chambers.size} rooms finished")
+  title("The castle", "{app.finished.size} of {app.room_count().with_noun("room")} finished")
   ui.label("")
-  chosen: RoomNumber = ui.list("rooms", chambers.size, selected, number => {
+  chosen: RoomNumber = ui.list("rooms", app.room_count(), selected, number => {
     sign = sign_for(app.progress_in(number))
     here = if number == app.number { "  @" } else { "" }
-    ui.label(" {sign} {"{number + 1}".pad_start(2)}  {chambers[number].name}{here}")
+    ui.label(" {sign} {"{number + 1}".pad_start(2)}  {app.castle.chambers[number].name}{here}")
   })
 
   key_line([("arrows", "choose"), ("Enter", "go there"), ("Esc", "back"), ("q", "quit")])
@@ -194,17 +202,29 @@ fn plan_page(edit app: App, selected: RoomNumber) {
 }
 
 fn ending_page(edit app: App) {
-  title("The proofs are delivered", "all {chambers.size} rooms finished")
+  count = app.room_count()
+  tally = if count == 1 { "1 room finished" } else { "all {count} rooms finished" }
+  is_built_in = app.castle.origin is :built_in
+  title(if is_built_in { "The proofs are delivered" } else { "The end" }, tally)
   ui.spacer()
+  if is_built_in {
+    queens_scene()
+  } else {
+    ui.text("You've found your way through the castle.", align: :center)
+  }
+
+  ui.spacer()
+  key_line([("m", "map"), ("q", "quit")])
+
+  if ui.is_pressed(:char('m')) { app.page = :plan(app.number) }
+}
+
+fn queens_scene() {
   ui.text("The Queen reads them through, looks you over, and writes on the floor:", align: :center)
   ui.label("")
   ui.text("PAY THE APPRENTICE NEVER SEND FOR THE GUARDS", style: heading, align: :center)
   ui.label("")
   ui.text("Then she winks, and rolls you one small round blot.", align: :center)
-  ui.spacer()
-  key_line([("m", "map"), ("q", "quit")])
-
-  if ui.is_pressed(:char('m')) { app.page = :plan(app.number) }
 }
 
 fn title(name: Str, aside: Str) {

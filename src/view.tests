@@ -1,5 +1,6 @@
 // A Session runs the view with no terminal.
-import ./helpers { arrangements_of, play, solutions }
+import ./castle { built_in }
+import ./helpers { arrangements_of, chambers, pantry, play, solutions }
 import ./room { Room }
 import ./words { Verb }
 
@@ -18,7 +19,7 @@ fn screen_of(edit app: App, keys: Str, size: (Int, Int) = (80, 24)) -> Text {
 
 // Returns the text on the screen after these keys are typed in a room.
 fn screen_after(keys: Str, room: RoomNumber = 0, size: (Int, Int) = (80, 24)) -> Text {
-  var app = App.new()
+  var app = App.new(built_in)
   app.enter(room)
   screen_of(edit app, keys, size)
 }
@@ -93,7 +94,7 @@ test "a look at the map doesn't disturb the room" {
 fn go_to(room: RoomNumber) -> Text { "m" + up.repeat(chambers.size) + down.repeat(room) + "\r" }
 
 test "a room keeps its position and its moves while the apprentice is in another" {
-  var app = App.new()
+  var app = App.new(built_in)
   expect screen_of(edit app, to_the_comma + go_to(1) + "kk" + go_to(0))
     .contains("[OPEN (RED DOORS), AND (GATES)].")
   expect screen_of(edit app, "u").contains("[OPEN (RED DOORS AND GATES)].")
@@ -112,7 +113,7 @@ test "a restart leaves the other rooms alone" {
 }
 
 test "a room that was left from its stairs is restarted, and one undo goes back to them" {
-  var app = App.new()
+  var app = App.new(built_in)
   _ = screen_of(edit app, solutions[0])
   on_the_stairs = copy app.game().now
   expect screen_of(edit app, each("\r", "") + go_to(0)) == screen_after("")
@@ -148,7 +149,7 @@ test "a tick stays when every move has been taken back" {
 }
 
 test "the game ends once every room is finished, even if some were skipped" {
-  var app = App.new()
+  var app = App.new(built_in)
   app.enter(2)
   for at in 0..chambers.size {
     screen = screen_of(edit app, solutions[(2 + at) % chambers.size] + "\r")
@@ -167,7 +168,7 @@ fn press(edit session: ui.Session, edit app: App, keys: Str) -> Text {
 }
 
 fn quits_after(keys: Str) -> Bool {
-  var app = App.new(), session = ui.Session.new((80, 24))
+  var app = App.new(built_in), session = ui.Session.new((80, 24))
   _ = press(edit session, edit app, keys)
   session.has_quit()
 }
@@ -228,7 +229,7 @@ const other_keys: List<Text> = [
 ]
 
 test "any other key takes the question away and does nothing else, on any page" {
-  var app = App.new(), session = ui.Session.new((60, 10))
+  var app = App.new(built_in), session = ui.Session.new((60, 10))
   before = press(edit session, edit app, "l" + each("", "?" + down, "m" + down))
   expect press(edit session, edit app, "q").ends_with(question)
   expect press(edit session, edit app, each(other_keys)) == before and not session.has_quit()
@@ -236,7 +237,7 @@ test "any other key takes the question away and does nothing else, on any page" 
 }
 
 test "the question stays through a resize, and takes just the bottom row at any size" {
-  var app = App.new(), session = ui.Session.new((80, 24))
+  var app = App.new(built_in), session = ui.Session.new((80, 24))
   keys = "l" + each("", "?", "m")
   _ = press(edit session, edit app, keys + "q")
   columns = each(1, 2, 6, 10, 52, 53, 80, 121)
@@ -272,7 +273,7 @@ fn end_of_handbook(edit app: App, size: (Int, Int)) -> Text {
 test "a hint that's cut short on the floor is whole on its own room's rules page" {
   hint = "Ring the bell with a comma, which frees the other. The period is for the gates."
   size = (30, 8)
-  var app = App.new()
+  var app = App.new(built_in)
   _ = screen_of(edit app, go_to(12), size)
   expect end_of_handbook(edit app, size).ends_with(squeezed("will have to work twice."))
   expect not squeezed(screen_of(edit app, "i", size)).contains(squeezed(hint))
@@ -375,7 +376,7 @@ test "the reading is up to date after every key that finishes a room, and every 
   set_time_limit(120s)
   number = each(0..chambers.size)
   size = each((80, 24), (50, 14))
-  var app = App.new()
+  var app = App.new(built_in)
   app.enter(number)
   for key in (solutions[number] + "u".repeat(solutions[number].size)).chars {
     screen = screen_of(edit app, "{key}", size)
@@ -386,7 +387,7 @@ test "the reading is up to date after every key that finishes a room, and every 
 }
 
 test "the room gives up all but one row before the reading loses anything" {
-  var app = App.new()
+  var app = App.new(built_in)
   app.enter(each(0..chambers.size))
   if each(false, true) { app.give_hint() }
   columns = each(20, 30, 44, 79, 80, 121)
@@ -395,7 +396,7 @@ test "the room gives up all but one row before the reading loses anything" {
 }
 
 test "however narrow the window, the handbook scrolls through the reading, rules, story and hint" {
-  var app = App.new()
+  var app = App.new(built_in)
   app.enter(12)
   app.page = :handbook
   rows = reading_of(app.game()) + handbook
@@ -430,7 +431,7 @@ fn floor_screen(number: RoomNumber, game: Game, rows: Size) -> Text {
   var session = ui.Session.new((80, rows))
   session
     .render((edit provider) => with ui.View = edit provider {
-      draw_floor(number, game, "", columns: 80, rows: rows)
+      draw_floor(built_in, number, game, "", columns: 80, rows: rows)
     })
     .text()
 }
@@ -465,13 +466,15 @@ test "no room scrolls while its story or its legend is shown, however long its r
   }
 }
 
+type BuiltInRoom = Int where 0 <= it < chambers.size
+
 test "no keys crash the game, or hide the apprentice or the reading, in a window of any size" (
-  room: RoomNumber,
+  room: BuiltInRoom,
   choices: List<u8>,
   columns: u8,
   rows: u8,
 ) {
-  var app = App.new(), session = ui.Session.new((Int(columns), Int(rows)))
+  var app = App.new(built_in), session = ui.Session.new((Int(columns), Int(rows)))
   app.enter(room)
   for choice in choices.first_items(40) {
     frame = session.render((edit provider) => with ui.View = edit provider { show(edit app) })
@@ -576,7 +579,7 @@ test "wherever the apprentice goes, every room keeps its moves, its mark and its
   deeds: List<Deed>,
 ) {
   set_time_limit(120s)
-  var app = App.new(), session = ui.Session.new((80, 40)), diary = Diary {}
+  var app = App.new(built_in), session = ui.Session.new((80, 40)), diary = Diary {}
 
   // Finishing a room and leaving it takes two deeds, so these never reach the ending page.
   for deed in deeds.first_items(20) {
@@ -595,4 +598,31 @@ test "wherever the apprentice goes, every room keeps its moves, its mark and its
 
   _ = press(edit session, edit app, "q")
   expect session.has_quit() == diary.marks().is_empty()
+}
+
+fn app_for(file: Str) -> App { App.new(Castle.from_file(file, :file)) }
+
+test "a castle from a file has the same keys and rules, and an ending with no Queen" {
+  var app = app_for(pantry)
+  start = screen_of(edit app, "")
+  expect start.starts_with("The Pantry  room 1 of 1\n")
+  expect start.contains("withheld  [OPEN (DOORS) NEVER].")
+  expect screen_of(edit app, "lj").contains("obeyed    [OPEN (DOORS)].\nnonsense  NEVER")
+  ending = screen_of(edit app, "lllllk\r")
+  expect ending.contains("You've found your way through the castle.")
+  expect not ending.contains("Queen") and not ending.contains("APPRENTICE")
+  expect screen_of(edit app, "m").contains("1 of 1 room finished")
+}
+
+test "the map and the stairs reach all of 99 rooms" {
+  var app = app_for(pantry.repeat(99))
+  expect screen_of(edit app, "m\x1b[F\r").contains("room 99 of 99")
+  expect screen_of(edit app, "ljlllllk\r").contains("room 1 of 99")
+  expect screen_of(edit app, "ljlllllk\r".repeat(98)).contains("all 99 rooms finished")
+}
+
+test "i says so if a room has no hint, and the rules page gains nothing" {
+  var app = app_for(pantry.replace("hint: Cut off the NEVER.", each("", "hint: ")))
+  expect screen_of(edit app, "i").contains("This room has no hint.")
+  expect not screen_of(edit app, "?", (80, 50)).contains("Hint")
 }
