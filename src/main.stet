@@ -1,17 +1,27 @@
-// commas
+// commas [FILE | --check FILE | --export]
 //
 // Pushing Commas Around: a puzzle game that fills the terminal.
 import cli
 import io
+import printf
 import screen_io { ScreenIo }
 import terminal
 import extra/term_ui as ui
 import ./app { App }
-import ./castle { built_in }
+import ./castle { Castle, Origin, built_in, built_in_file }
+import ./castle_file { Fault, Refusal, max_file_bytes }
 import ./view
 
 // Roll ink blots into a castle's written orders, and change what its servants do.
-data Options is cli.Cli {}
+data Options {
+  file: cli.File?,   // the castle to play, in place of the built-in one
+  check: cli.File?,  // say whether a castle is sound, without playing it
+  export: Bool,      // print the built-in castle as a file
+}
+  where [file is not none, check is not none, export].count(is_given => is_given) <= 1,
+    "give just one of FILE, --check and --export"
+
+Options is cli.Cli { file as "FILE", check as "--check FILE" }
 
 // How long the program has to finish after a signal such as SIGTERM.
 const time_to_stop = 5s
@@ -30,9 +40,8 @@ fn run_on_screen(edit app: App) -> ui.Ending {
   ending
 }
 
-fn main() -> u8 {
-  _ = cli.read<Options>("commas") catch e { return cli.report(e) }
-  var app = App.new(built_in)
+fn play(take castle: Castle) -> u8 {
+  var app = App.new(castle)
   ending = run_on_screen(edit app) catch e {
     return io.report(1, "commas: can't use the terminal: {e}")
   }
@@ -41,4 +50,46 @@ fn main() -> u8 {
     :quit => 0
     :interrupted => 130  // as a shell reports Ctrl-C
   }
+}
+
+// If the file is refused, this says why on standard error and returns none.
+fn load(path: Path, name: Str, origin: Origin) -> Castle? {
+  Castle.from_file(io.read(path, max_file_bytes), origin) catch e {
+    faults: List<Fault> = match e {
+      Refusal(refusal) => refusal.faults
+      io.Error(error) => [Fault { line: none, message: why_unread(error) }]
+    }
+
+    for fault in faults {
+      place = if fault.line is some(line) { "{name}:{line}" } else { "{name}" }
+      io.print_error("{printf.replace_control_chars(place)}: {fault.message}")
+    }
+
+    return none
+  }
+}
+
+fn why_unread(error: io.Error) -> Text {
+  if error.reason is :too_large {
+    return "it has more than {max_file_bytes.with_commas()} bytes"
+  }
+
+  "it can't be read: {error.reason}"
+}
+
+fn main() -> u8 {
+  options = cli.read<Options>("commas", reject_repeats: true) catch e { return cli.report(e) }
+  if options.export {
+    io.write_stdout(built_in_file) catch e { return io.report(1, "commas: {e}") }
+    return 0
+  }
+
+  if options.check is some(file) {
+    castle = load(file.path(), file.text(), :file) else return 1
+    Console.print("Sound: {castle.chambers.size.with_noun("room")}.")
+    return 0
+  }
+
+  file = options.file else return play(built_in)
+  play(load(file.path(), file.text(), :file) else return 1)
 }
