@@ -1,7 +1,7 @@
 // The player's way through the castle. This module knows nothing about the screen.
 import ./castle { Castle }
 import ./castle_file { Chamber, max_rooms }
-import ./game { Direction, Game, Position }
+import ./game { Direction, Game, Position, shortfall_of }
 import ./narration
 
 pub type RoomNumber = Int where 0 <= it < max_rooms
@@ -18,7 +18,8 @@ pub type App {
   pub readonly number: RoomNumber,
   // One for each room.
   pub readonly games: List<Frozen<Game>>,
-  pub readonly finished: Set<RoomNumber> = Set(),
+  // The rooms that are ticked off, each with the steps that last led to its stairs.
+  pub readonly finished: Map<RoomNumber, List<Direction>> = Map(),
   // The rooms whose hints have been asked for.
   pub readonly hinted: Set<RoomNumber> = Set(),
   pub readonly is_asking_to_quit: Bool = false,
@@ -94,7 +95,7 @@ pub fn App.step(edit self, direction: Direction) {
   before = narration.active_things(@game())
   outcome = @games[@number].edit_value(game => game.step(direction))
   if @game().is_won() {
-    @finished.add(@number)
+    @finished[@number] = @game().steps_since_start()
     @notice = "You reach the stairs! Press Enter to go on."
   } else {
     @notice = narration.narrate(outcome, @game(), before)
@@ -116,6 +117,7 @@ pub fn App.undo(edit self) {
   }
 
   was_undone = @games[@number].edit_value(game => game.undo())
+  if @game().is_won() { @finished[@number] = @game().steps_since_start() }
   @notice = if was_undone { "" } else { "There's nothing to take back." }
 }
 
@@ -169,6 +171,20 @@ pub fn App.enter(edit self, number: RoomNumber) {
   @number = number
   if @game().is_won() { @games[number].edit_value(game => game.restart()) }
   @notice.clear()
+}
+
+// Returns the steps by which a room's stairs were last reached, if it's ticked off.
+pub fn App.solution_found(self, number: RoomNumber) -> List<Direction>? {
+  require number < @room_count()
+  claim (result is not none) == @finished.has(number)
+  claim if result is some(steps) { shortfall_of(@castle.chambers[number].room, steps) is none }
+
+  steps = try @finished.get(number)
+  if shortfall_of(@castle.chambers[number].room, steps) is not none {
+    panic("the steps that were taken don't lead to the stairs")
+  }
+
+  steps
 }
 
 // Returns true if the game may end at once. Otherwise the player is asked first.

@@ -229,6 +229,25 @@ pub fn Game.restart(edit self) {
   if @now != start { @move_to(start) }
 }
 
+// Returns the steps that led here from when everything last stood as at the start.
+pub fn Game.steps_since_start(self) -> List<Direction> {
+  var steps = List<Direction>(), at = @past.size, later = @now
+  while not looks_like_start(@room, later) {
+    at -= 1
+    way = Direction.all.find_where(each => next_to(@past[at].apprentice, each) == later.apprentice)
+      else panic("only a restart is no step, and that leads to the start")
+    steps.push(Direction.all[way])
+    later = @past[at]
+  }
+
+  steps.reversed()
+}
+
+// Nobody can tell if two blots of one kind have changed places.
+fn looks_like_start(room: Room, position: Position) -> Bool {
+  position.apprentice == room.entrance and position.blots.all(blot => room.blots.has(blot))
+}
+
 fn Game.move_to(edit self, take next: Position) {
   proved require is_sound(@room, next)
 

@@ -138,3 +138,22 @@ test "among any things, a way on foot is found just when there is one" (choices:
     expect game.is_won()
   }
 }
+
+fn keys_since_start(plan: Str, keys: Str) -> Text {
+  var game = game_in(plan)
+  _ = play(edit game, keys)
+  keys_of(game.steps_since_start())
+}
+
+test "steps are counted from when the apprentice and every blot last stood as at the start" {
+  expect keys_since_start("  @ o,  ", each("", "hl", "k")) == ""
+  expect keys_since_start("  @ o,  ", "hlkl") == "l"
+  expect keys_since_start("  @ o,  ", "lhh") == "lhh"
+}
+
+test "two blots that have changed places stand as at the start, if they're of one kind" {
+  yard = "@           \n            \n    o,o,    \n            \n            "
+  swap = "llljjljhhjhkklhhklkljhhk"
+  expect keys_since_start(yard, swap + "l") == "l"
+  expect keys_since_start(yard.replace("o,o,", "o,o."), swap + "l") == swap + "l"
+}

@@ -1,5 +1,6 @@
 // A Session runs the view with no terminal.
 import ./castle { built_in }
+import ./game { keys_of }
 import ./helpers { arrangements_of, chambers, pantry, play, solutions }
 import ./room { Room }
 import ./words { Verb }
@@ -497,7 +498,8 @@ type Deed = walk(Direction) | solve | undo | restart | climb | visit(EarlyRoom) 
 type Diary {
   here: RoomNumber = 0,
   moves: List<Text> = chambers.map(_ => Text()),
-  ticks: Set<RoomNumber> = Set(),
+  // Each with the keys that last led to its stairs.
+  ticks: Map<RoomNumber, Text> = Map(),
   hints: Set<RoomNumber> = Set(),
 }
 
@@ -518,8 +520,20 @@ fn Diary.write(edit self, keys: Str) {
     before = @game()
     @moves[@here].push_char(key)
     if @game().now == before.now { _ = @moves[@here].pop() }
-    if @game().is_won() { @ticks.add(@here) }
+    @note_stairs()
   }
+}
+
+fn Diary.note_stairs(edit self) {
+  if not @game().is_won() { return }
+  var game = replayed(@here, ""), keys = ""
+  start = copy game.now
+  for key in @moves[@here].chars {
+    if key == 'r' { game.restart() } else { _ = play(edit game, "{key}") }
+    keys = if game.now == start { "" } else { "{keys}{key}" }
+  }
+
+  @ticks[@here] = keys
 }
 
 // Follows a deed in the model, and returns the keys that do it in the game.
@@ -536,6 +550,7 @@ fn Diary.follow(edit self, deed: Deed) -> Text {
     }
     :undo => {
       _ = @moves[@here].pop()
+      @note_stairs()
       "u"
     }
     :restart => {
@@ -575,7 +590,7 @@ fn Diary.marks(self) -> List<Text> {
   marks
 }
 
-test "wherever the apprentice goes, every room keeps its moves, its mark and its hint" (
+test "wherever the apprentice goes, every room keeps its moves, mark, keys and hint" (
   deeds: List<Deed>,
 ) {
   set_time_limit(120s)
@@ -594,6 +609,7 @@ test "wherever the apprentice goes, every room keeps its moves, its mark and its
   for room, keys in diary.moves {
     game = replayed(room, keys)
     expect app.games[room].now == game.now and app.games[room].past == game.past
+    expect keys_found(app, room) == diary.ticks.get(room)
   }
 
   _ = press(edit session, edit app, "q")
@@ -625,4 +641,26 @@ test "i says so if a room has no hint, and the rules page gains nothing" {
   var app = app_for(pantry.replace("hint: Cut off the NEVER.", each("", "hint: ")))
   expect screen_of(edit app, "i").contains("This room has no hint.")
   expect not screen_of(edit app, "?", (80, 50)).contains("Hint")
+}
+
+fn keys_found(app: App, room: RoomNumber) -> Text? {
+  app.solution_found(room).map(steps => keys_of(steps))
+}
+
+fn pantry_keys_after(keys: Str) -> Text? {
+  var app = app_for(pantry)
+  _ = screen_of(edit app, keys)
+  keys_found(app, 0)
+}
+
+test "a ticked room's keys leave out all that was refused, taken back or before the start" {
+  expect pantry_keys_after("ljlllll") is none
+  expect pantry_keys_after(each("hhrlkjjlulllllk", "hlljlllllk", "ljrulllllkjj")) == "ljlllllk"
+  expect pantry_keys_after("ljlllllk" + each("r", "u", "uuuuuuuuh", "\rm\rh")) == "ljlllllk"
+}
+
+test "a ticked room's keys are those by which the apprentice last came to be on its stairs" {
+  expect pantry_keys_after("ljlllllk" + "r" + "ljhllllllk") == "ljhllllllk"
+  expect pantry_keys_after("ljlllllk" + "u" + "hlk") == "ljlllllhlk"
+  expect pantry_keys_after("ljlllllk" + "r" + "ljhllllllk" + "u".repeat(11)) == "ljlllllk"
 }
