@@ -1,4 +1,4 @@
-// commas [FILE | --check FILE | --export]
+// commas [FILE | --check FILE | --draft FILE | --export]
 //
 // Pushing Commas Around: a puzzle game that fills the terminal.
 import cli
@@ -6,49 +6,72 @@ import io
 import printf
 import screen_io { ScreenIo }
 import terminal
+import unix
 import extra/term_ui as ui
 import ./app { App }
 import ./castle { Castle, Origin, built_in, built_in_file }
 import ./castle_file { Fault, Refusal, max_file_bytes }
+import ./game { keys_of }
 import ./view
 
 // Roll ink blots into a castle's written orders, and change what its servants do.
 data Options {
   file: cli.File?,   // the castle to play, in place of the built-in one
   check: cli.File?,  // say whether a castle is sound, without playing it
+  draft: cli.File?,  // try unfinished rooms, and print the keys that finish them
   export: Bool,      // print the built-in castle as a file
 }
-  where [file is not none, check is not none, export].count(is_given => is_given) <= 1,
-    "give just one of FILE, --check and --export"
+  where [file is not none, check is not none, draft is not none, export].count(is_given => is_given)
+      <= 1, "give just one of FILE, --check, --draft and --export"
 
-Options is cli.Cli { file as "FILE", check as "--check FILE" }
+Options is cli.Cli {
+  file as "FILE", check as "--check FILE", draft as "--draft FILE"
+}
 
 // How long the program has to finish after a signal such as SIGTERM.
 const time_to_stop = 5s
 
 // Takes over the terminal, runs the view until it ends, and then puts the terminal back.
-fn run_on_screen(edit app: App) -> ui.Ending {
-  (ending, received) = terminal.full_screen(time_to_stop, screen => with ScreenIo = screen.io() {
+fn run_on_screen(edit app: App) -> (ui.Ending, unix.SignalKind?) {
+  terminal.full_screen(time_to_stop, screen => with ScreenIo = screen.io() {
     options = ui.Options { uses_mouse: false, uses_alt: false }
     ui.run(edit app, options, (edit draft, edit provider) => with ui.View = edit provider {
       view.show(edit draft)
     })
   })
-
-  // If a signal stopped the program, it exits by that signal once main has returned.
-  if received is some(signal) { Signals.exit_with_signal(signal) }
-  ending
 }
 
 fn play(take castle: Castle) -> u8 {
+  is_draft = castle.origin is :draft
   var app = App.new(castle)
-  ending = run_on_screen(edit app) catch e {
+
+  // A draft prints its keys afterward, so its output may be a file or a pipe.
+  (ending, received) = {
+    if is_draft {
+      terminal.take_over_output(() => run_on_screen(edit app))
+    } else {
+      run_on_screen(edit app)
+    }
+  } catch e {
     return io.report(1, "commas: can't use the terminal: {e}")
+  }
+
+  if received is some(signal) {
+    Signals.exit_with_signal(signal)  // This takes effect once main has returned.
+  } else if is_draft {
+    print_solutions(app)
   }
 
   match ending {
     :quit => 0
     :interrupted => 130  // as a shell reports Ctrl-C
+  }
+}
+
+fn print_solutions(app: App) {
+  for number, chamber in app.castle.chambers {
+    steps = app.solution_found(number) else continue
+    Console.print("room: {chamber.name}\nsolution: {keys_of(steps)}")
   }
 }
 
@@ -88,6 +111,10 @@ fn main() -> u8 {
     castle = load(file.path(), file.text(), :file) else return 1
     Console.print("Sound: {castle.chambers.size.with_noun("room")}.")
     return 0
+  }
+
+  if options.draft is some(file) {
+    return play(load(file.path(), file.text(), :draft) else return 1)
   }
 
   file = options.file else return play(built_in)

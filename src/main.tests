@@ -121,7 +121,19 @@ test "each faulty room gets one line, in order" {
   ]
 }
 
-const ways_to_load: List<Text> = ["", "--check"]
+const ways_to_load: List<Text> = ["", "--check", "--draft"]
+
+test "a file that isn't well formed is refused, even as a draft" {
+  (contents, place) = each(
+    (pantry.replace("##            o.", "##  @         o."), "a.txt:6: "),
+    (pantry.replace("db  ##", "db  "), "a.txt:6: "),
+    (pantry.replace("Cut", "\x1b[31mCut"), "a.txt:2: "),
+    (pantry.replace("solution", "hint: Again.\nsolution"), "a.txt:3: "),
+    (pantry.repeat(100), "a.txt: "),
+  )
+  lines = refusal("{each(ways_to_load)} a.txt", contents)
+  expect lines.size == 1 and lines[0].starts_with(place) and not lines[0].contains("\x1b")
+}
 
 test "a file that's missing or has no rooms gets one line, without a line number" {
   (name, expected) = each(
@@ -142,6 +154,8 @@ test "a file has at most 1,000,000 bytes" {
 test "wrong arguments exit with 2" {
   arguments = each(
     "--check",
+    "--draft",
+    "--draft a.txt --check a.txt",
     "--solve",
     "a.txt a.txt",
     "--check a.txt a.txt",
@@ -150,4 +164,44 @@ test "wrong arguments exit with 2" {
     "--export --check a.txt",
   )
   expect run_with(arguments, pantry) == 2 and Stdout.out.is_empty()
+}
+
+const unsolved = pantry.replace("solution: ljlllllk\n", "")
+
+// Returns what's been printed since the screen was put back.
+fn printed_afterward() -> Text {
+  expect Terminal.mode is :normal
+  (_, after) = Stdout.out.cut_bytes("\x1b[?1049l")
+  (after else panic("the screen wasn't put back")).utf8_lossy()
+}
+
+test "a room with no solution is refused, unless it's a draft" {
+  expect refusal(each("--check a.txt", "a.txt"), unsolved) == ["a.txt:1: the room has no solution"]
+}
+
+test "a draft prints its keys after the screen is put back, however it's quit" {
+  run_as_written()
+  Terminal.has_piped_output = each(false, true)
+  (ending, code) = each(("rqy", 0), ("\rq", 0), ("r\x03", 130), ("q\x03", 130))
+  Stdin.after(1s, "hhrlkjjlulllllk" + ending)
+  expect run_with("--draft a.txt", unsolved) == code and Stdout.out.contains("draft: The Pantry")
+  expect printed_afterward() == "room: The Pantry\nsolution: ljlllllk\n"
+}
+
+test "a draft prints just its ticked rooms, in the castle's order" {
+  run_as_written()
+  Stdin.after(1s, "m\x1b[F\r" + "l".repeat(15) + "\rljlllllk\rljqy")
+  expect run_with("--draft a.txt", unsolved + unsolved.replace("Pantry", "Larder") + porch) == 0
+  expect printed_afterward()
+    == "room: The Pantry\nsolution: ljlllllk\nroom: The Porch\nsolution: lllllllllllllll\n"
+}
+
+test "nothing is printed with no tick, or outside a draft, or after a signal" {
+  run_as_written()
+  (arguments, keys) =
+    each(("--draft a.txt", "ljqy"), ("a.txt", "ljlllllkqy"), ("--draft a.txt", "ljlllllk"))
+  Stdin.after(1s, keys)
+  Signals.after(2s, :term)
+  _ = run_with(arguments, pantry)
+  expect printed_afterward() == ""
 }

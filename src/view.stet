@@ -139,7 +139,10 @@ fn draw_floor(
 ) {
   is_roomy = columns >= page_width and rows >= full_height
   chamber = castle.chambers[number]
-  title(chamber.name, "room {number + 1} of {castle.chambers.size}")
+
+  // This comes first, so that no window is too narrow for it.
+  warning = if castle.origin is :draft { "draft: " } else { "" }
+  title(warning + chamber.name, "room {number + 1} of {castle.chambers.size}")
   if is_roomy { ui.text(chamber.story) }
 
   // The room is the part that shrinks when there isn't space for everything.

@@ -1,5 +1,5 @@
 // A Session runs the view with no terminal.
-import ./castle { built_in }
+import ./castle { Origin, built_in }
 import ./game { keys_of }
 import ./helpers { arrangements_of, chambers, pantry, play, solutions }
 import ./room { Room }
@@ -616,7 +616,7 @@ test "wherever the apprentice goes, every room keeps its moves, mark, keys and h
   expect session.has_quit() == diary.marks().is_empty()
 }
 
-fn app_for(file: Str) -> App { App.new(Castle.from_file(file, :file)) }
+fn app_for(file: Str, origin: Origin = :file) -> App { App.new(Castle.from_file(file, origin)) }
 
 test "a castle from a file has the same keys and rules, and an ending with no Queen" {
   var app = app_for(pantry)
@@ -663,4 +663,15 @@ test "a ticked room's keys are those by which the apprentice last came to be on 
   expect pantry_keys_after("ljlllllk" + "r" + "ljhllllllk") == "ljhllllllk"
   expect pantry_keys_after("ljlllllk" + "u" + "hlk") == "ljlllllhlk"
   expect pantry_keys_after("ljlllllk" + "r" + "ljhllllllk" + "u".repeat(11)) == "ljlllllk"
+}
+
+test "a draft says so in each room's title, and may have a room that's impossible" {
+  var app = app_for(pantry + pantry.replace("DOORS ", "HOUNDS").replace("db", "hb"), :draft)
+  expect screen_of(edit app, "").starts_with("draft: The Pantry  room 1 of 2\n")
+  expect screen_of(edit app, go_to(1), (10, 10)).starts_with("draft")
+  screen = screen_of(edit app, "lj")
+  expect screen.contains("obeyed    [OPEN (HOUNDS)].") and screen.contains("♞b")
+  expect screen_of(edit app, "llll").contains("The blue hound growls.")
+  expect squeezed(screen_of(edit app, "?"))
+    .contains(squeezed("DISMISS sends guards and hounds away"))
 }
