@@ -2,6 +2,7 @@
 import sockets { FakeSignals }
 import system { FakeDisk, FakeEnv, FakeLog, FakeStdin, FakeStdout }
 import unix { FakeTerminal }
+import extra/tui
 import ./helpers { pantry, porch }
 
 shared type FakeStderr { out: List<u8> = [] }
@@ -89,12 +90,21 @@ test "what --export prints is sound, and has the built-in rooms" {
   expect run_with("--check a.txt", exported) == 0 and Stdout.out == "Sound: 13 rooms.\n".bytes
 }
 
+const put_screen_back = "\x1b[?1049l"
+
+// Only what changes is sent to the terminal, so it takes an emulator to see a whole line.
+fn last_screen() -> Text {
+  var pane = tui.Pane.new(80, 24, 0)
+  _ = pane.push(Stdout.out.cut_bytes(put_screen_back).0)
+  pane.frame(0).text()
+}
+
 test "a castle is played from its file, and no file is written" {
   run_as_written()
   Stdin.after(1s, "ljlllllk\r")
   Stdin.after(2s, "q")
   expect run_with("a.txt", pantry) == 0 and Terminal.mode is :normal
-  expect Stdout.out.contains("The Pantry") and Stdout.out.contains("You've found")
+  expect last_screen().contains("You've found your way through the castle.")
   expect Fs.changes_tried == 0
 }
 
@@ -171,7 +181,7 @@ const unsolved = pantry.replace("solution: ljlllllk\n", "")
 // Returns what's been printed since the screen was put back.
 fn printed_afterward() -> Text {
   expect Terminal.mode is :normal
-  (_, after) = Stdout.out.cut_bytes("\x1b[?1049l")
+  (_, after) = Stdout.out.cut_bytes(put_screen_back)
   (after else panic("the screen wasn't put back")).utf8_lossy()
 }
 

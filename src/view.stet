@@ -19,6 +19,9 @@ const full_height = 23
 // In a narrower window than this, a margin would leave the text beside it little space or none.
 const min_width_for_margin = 2 * margin_width
 
+// A longer name would push what follows it off the page.
+const max_name_width = 58
+
 const heading = Style { bold: true }
 const news = Style { color: :cyan, bold: true }
 const quiet = Style { dim: true }
@@ -72,7 +75,7 @@ table sign_for(progress: Progress) -> Str {
 // This runs again after every key, so the state may change only inside a handler.
 pub fn show(edit app: App) {
   ui.with_size((columns, rows) => {
-    indent = max(columns - page_width, 0) / 2
+    indent = indent_for(columns)
     ui.column(height: :fill, padding: (indent, 0), () => {
       match app.page {
         :floor => floor_page(edit app, columns, rows)
@@ -87,6 +90,8 @@ pub fn show(edit app: App) {
 
   if ui.is_pressed(:char('q')) and app.request_quit() { ui.quit() }
 }
+
+fn indent_for(columns: Size) -> Size { max(columns - page_width, 0) / 2 }
 
 // This floats over the page, so that it has the bottom row even where the keys don't fit.
 fn quit_question(edit app: App, columns: Size, indent: Size) {
@@ -107,7 +112,7 @@ fn quit_question(edit app: App, columns: Size, indent: Size) {
   })
 }
 
-fn floor_page(edit app: App, columns: Int, rows: Int) {
+fn floor_page(edit app: App, columns: Size, rows: Int) {
   draw_floor(app.castle.value, app.number, app.game(), app.notice, columns, rows)
 
   for direction in Direction.all {
@@ -134,29 +139,38 @@ fn draw_floor(
   number: RoomNumber,
   game: Game,
   notice: Str,
-  columns: Int,
+  columns: Size,
   rows: Int,
 ) {
-  is_roomy = columns >= page_width and rows >= full_height
   chamber = castle.chambers[number]
+  width = columns - 2 * indent_for(columns)
+  reading = game.servants().verdicts.map(verdict => verdict_row(verdict))
+
+  // The title, the notice and the keys have a row each. Any that are left over by the room and its
+  // reading go to the rest of the notice, then to the legend, and then to the story.
+  spare = rows - 3 - game.room.tiles.size - reading.sum(row => row.height(width))
+  is_long = tui.display_width(notice) > page_width
+  told = if is_long { excerpt(notice, width, 1 + max(spare, 0)) } else { "{notice}" }
+  for_story = spare - max(tui.wrap([Run { text: told }], width).size, 1)
+  has_legend = columns >= page_width and rows >= full_height and for_story >= 0
 
   // This comes first, so that no window is too narrow for it.
   warning = if castle.origin is :draft { "draft: " } else { "" }
-  title(warning + chamber.name, "room {number + 1} of {castle.chambers.size}")
-  if is_roomy { ui.text(chamber.story) }
+  title(warning + short_name(chamber.name), "room {number + 1} of {castle.chambers.size}")
+  if has_legend and for_story > 0 { ui.text(excerpt(chamber.story, width, for_story)) }
 
   // The room is the part that shrinks when there isn't space for everything.
   ui.canvas(
     height: :at_most(game.room.tiles.size + 2),
     (edit frame) => board.draw(edit frame, game),
   )
-  if is_roomy {
+  if has_legend {
     ui.styled_text(board.legend(game), wraps: false, align: :center)
   }
 
   // An empty notice keeps its row, so that the reading doesn't jump.
-  ui.text(if notice.is_empty() { " " } else { notice }, style: news, align: :center)
-  for verdict in game.servants().verdicts { verdict_row(verdict, columns) }
+  ui.text(if told.is_empty() { " " } else { told }, style: news, align: :center)
+  for row in reading { row.draw(columns) }
   ui.spacer()
   key_line([
     ("?", "rules"),
@@ -173,13 +187,13 @@ fn draw_floor(
 fn handbook_page(edit app: App, columns: Int) {
   title("The servants' handbook", app.chamber().name)
   ui.scroll("handbook", () => {
-    for verdict in app.game().servants().verdicts { verdict_row(verdict, columns) }
+    for verdict in app.game().servants().verdicts { verdict_row(verdict).draw(columns) }
     ui.label("")
-    for (topic, rule) in handbook { labeled_row(topic, heading, [Run { text: rule }], columns) }
+    for (topic, rule) in handbook { topic_row(topic, rule).draw(columns) }
     ui.label("")
     ui.text(app.chamber().story)
     if app.hinted.has(app.number) and not app.chamber().hint.is_empty() {
-      labeled_row("Hint", heading, [Run { text: app.chamber().hint }], columns)
+      topic_row("Hint", app.chamber().hint).draw(columns)
     }
   })
 
@@ -194,7 +208,9 @@ fn plan_page(edit app: App, selected: RoomNumber) {
   chosen: RoomNumber = ui.list("rooms", app.room_count(), selected, number => {
     sign = sign_for(app.progress_in(number))
     here = if number == app.number { "  @" } else { "" }
-    ui.label(" {sign} {"{number + 1}".pad_start(2)}  {app.castle.chambers[number].name}{here}")
+    ui.label(
+      " {sign} {"{number + 1}".pad_start(2)}  {short_name(app.castle.chambers[number].name)}{here}"
+    )
   })
 
   key_line([("arrows", "choose"), ("Enter", "go there"), ("Esc", "back"), ("q", "quit")])
@@ -246,7 +262,7 @@ fn key_line(keys: [(Str, Str)]) {
   ui.styled_text(runs, wraps: false)
 }
 
-fn verdict_row(verdict: Verdict, columns: Int) {
+fn verdict_row(verdict: Verdict) -> LabeledRow {
   (label, color, runs): (Str, tui.Color, List<Run>) = match verdict {
     :obeyed(passage) => ("obeyed", :green, passage_runs(passage))
     :waiting(passage) => ("withheld", :yellow, passage_runs(passage))
@@ -260,19 +276,45 @@ fn verdict_row(verdict: Verdict, columns: Int) {
     )
   }
 
-  labeled_row(label, Style { color, bold: true }, runs, columns)
+  LabeledRow { label, style: Style { color, bold: true }, runs }
 }
 
-fn labeled_row(label: Str, style: Style, runs: [Run], columns: Int) {
-  if columns < min_width_for_margin {
-    return ui.styled_text([Run { text: "{label} ", style }] + runs)
-  }
+fn topic_row(topic: Str, text: Str) -> LabeledRow {
+  LabeledRow { label: topic, style: heading, runs: [Run { text }] }
+}
 
+data LabeledRow { label: Text, style: Style, runs: List<Run> }
+
+fn LabeledRow.draw(self, columns: Int) {
+  if columns < min_width_for_margin { return ui.styled_text(@without_margin()) }
   ui.row(() => {
-    ui.label(label, style, width: :fixed(margin_width))
-    ui.styled_text(runs, width: :fill)
+    ui.label(@label, @style, width: :fixed(margin_width))
+    ui.styled_text(@runs, width: :fill)
   })
 }
+
+fn LabeledRow.height(self, width: Size) -> Size {
+  if width < min_width_for_margin { return tui.wrap(@without_margin(), width).size }
+  tui.wrap(@runs, width - margin_width).size
+}
+
+fn LabeledRow.without_margin(self) -> List<Run> {
+  [Run { text: "{@label} ", style: @style }] + @runs
+}
+
+// Returns as much of a paragraph as some rows can hold, with an ellipsis if that isn't all.
+fn excerpt(paragraph: Str, width: Size, max_rows: Int) -> Text {
+  require max_rows > 0
+
+  // The paragraph may be huge, so it's cut roughly before it's wrapped.
+  start = tui.truncate(paragraph, (width + 1) * max_rows)
+  rows = tui.wrap([Run { text: start }], width).map(runs => runs.map(run => run.text).join(""))
+  if rows.size <= max_rows { return start }
+  rest = rows[max_rows - 1..].join("")
+  (rows[..max_rows - 1] + [tui.truncate(rest, width)]).join("\n")
+}
+
+fn short_name(name: Str) -> Text { tui.truncate(name, max_name_width) }
 
 fn passage_runs(passage: Passage) -> List<Run> {
   bracket_passage(passage).map(phrase => Run {

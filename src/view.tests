@@ -675,3 +675,62 @@ test "a draft says so in each room's title, and may have a room that's impossibl
   expect squeezed(screen_of(edit app, "?"))
     .contains(squeezed("DISMISS sends guards and hounds away"))
 }
+
+// Returns numbered words, so that no part of the text is like another.
+fn tale(size: Int) -> Text {
+  List.filled_by(size / 5, at => "w{at.zero_pad(3)}").join(" ") + "."
+}
+
+fn wall_rows(screen: Str) -> Int { screen.lines().count(line => line.contains("▒▒")) }
+
+test "a long story gives way to the room and its reading, and is whole on the rules page" {
+  story = tale(3_000)
+  var app = app_for(pantry.replace("hint: Cut off the NEVER.", "story: {story}"))
+  screen = screen_of(edit app, "i")
+  expect story.size == 3_000 and screen.contains("w000 w001") and screen.contains("…")
+  expect wall_rows(screen) == 5 and shows_reading(screen, app.game())
+  expect screen.contains("This room has no hint.") and screen.ends_with("q quit")
+
+  var session = ui.Session.new((80, 24)), seen = press(edit session, edit app, "?")
+  for _ in 0..3 { seen.add(press(edit session, edit app, "\x1b[6~")) }
+  expect story.words().all(word => seen.contains(word))
+}
+
+test "a long hint gives way too, and is whole on the rules page" {
+  var app = app_for(pantry.replace("Cut off the NEVER.", tale(3_000)))
+  screen = screen_of(edit app, "i")
+  expect screen.contains("w000 w001") and screen.contains("…") and wall_rows(screen) == 5
+  expect shows_reading(screen, app.game())
+  expect squeezed(screen_of(edit app, "?", (80, 80))).contains(squeezed("Hint {tale(3_000)}"))
+}
+
+test "a story or a hint that fits is whole on the floor, beside the legend" {
+  var app = app_for(pantry.replace("Cut off the NEVER.", "{tale(300)}\nstory: {tale(500)}"))
+  screen = squeezed(screen_of(edit app, "i"))
+  expect screen.contains(squeezed(tale(300))) and screen.contains(squeezed(tale(500)))
+  expect screen.contains("exit") and not screen.contains("…")
+}
+
+test "whatever a room's size, no story, hint or legend takes a row from it or its reading" {
+  set_time_limit(120s)
+  order = "##" + "OPEN__GATES __AND __".repeat(3) + "SHUT__GATES ####\n"
+  wall = "##".repeat(39) + "\n"
+  text = each(tale(200), tale(3_000), "w".repeat(3_000), "長".repeat(2_000))
+  plan = wall + "##@ >>" + wall[6..] + order + wall.repeat(each(1, 14, 15, 16, 17, 27))
+  var app = app_for("room: A\nstory: {text}\nhint: {text}\n{plan}", :draft)
+  if each(false, true) { app.give_hint() }
+  for (columns, rows) in [(80, 24), (80, 23), (81, 30), (79, 24), (40, 20), (120, 50)] {
+    screen = screen_of(edit app, "", (columns, rows))
+    width = min(columns, 80) - 10
+    left = rows - 3 - reading_of(app.game()).sum(((_, row)) => height_of(row, width))
+    expect shows_reading(screen, app.game()) and screen.contains("@")
+    expect wall_rows(screen) == min(app.game().room.tiles.size, left)
+  }
+}
+
+test "a long name leaves space for the rest of the title, and for the map's @" {
+  var app = app_for(pantry.replace("The Pantry", tale(500)).repeat(99), :draft)
+  screen = screen_of(edit app, "m\x1b[F\r")
+  expect screen.starts_with("draft: w000") and screen.contains("…  room 99 of 99\n")
+  expect screen_of(edit app, "m").contains("…  @")
+}
