@@ -71,6 +71,16 @@ pub fn Game.mark_at(self, spot: Spot) -> Mark? {
   @now.blots.first_where(blot => blot.at == spot)?.mark
 }
 
+// Looking through the blots for every gap and thing would be too slow in a room that's full of
+// them.
+fn Game.marks(self) -> Map<Spot, Mark> {
+  claim every spot: Spot { result.get(spot) == @mark_at(spot) }
+
+  var marks = Map<Spot, Mark>()
+  for blot in @now.blots { marks[blot.at] = blot.mark }
+  marks
+}
+
 // Has the servants read the floor as it is now. Nothing is kept from one reading to the next.
 pub fn Game.servants(self) -> Servants {
   claim result.verdicts == verdicts_on(@sentences(), @fixtures().map(((_, fixture)) => fixture))
@@ -87,20 +97,19 @@ pub fn Game.servants(self) -> Servants {
 fn Game.sentences(self) -> List<Sentence> {
   claim result.map(sentence => sentence.tokens) == written_on_floor(@room.lines, @now.blots)
 
+  marks = @marks()
   var sentences = List<Sentence>()
   for line in @room.lines {
-    prove line.map(printed => @marked(printed))
+    prove line.map(printed => marked(printed, marks))
       == line.map(printed => as_marked(printed, @now.blots))
-    sentences.append(sentences_of(line.map(printed => @marked(printed))))
+    sentences.append(sentences_of(line.map(printed => marked(printed, marks))))
   }
 
   sentences
 }
 
-fn Game.marked(self, printed: Printed) -> Marked {
-  claim result == as_marked(printed, @now.blots)
-
-  mark = if printed.gap_after is some(gap) { @mark_at(gap) } else { none }
+fn marked(printed: Printed, marks: Map<Spot, Mark>) -> Marked {
+  mark: Mark? = if printed.gap_after is some(gap) { marks.get(gap) } else { none }
   Marked { word: printed.word, mark }
 }
 
@@ -116,6 +125,7 @@ pub fn Game.fixtures(self) -> List<(Spot, Fixture)> {
     if @room.tile_at(spot) is :thing(_) { result.any(each => each.0 == spot) }
   }
 
+  marks = @marks()
   var fixtures = List<(Spot, Fixture)>()
   for row, tiles in @room.tiles {
     for column, tile in tiles {
@@ -128,7 +138,7 @@ pub fn Game.fixtures(self) -> List<(Spot, Fixture)> {
 
       :thing(thing) = tile else continue
       spot = Spot { column, row }
-      is_occupied = @now.apprentice == spot or @mark_at(spot) is not none
+      is_occupied = @now.apprentice == spot or marks.has(spot)
       fixtures.push((spot, Fixture { thing, is_occupied }))
     }
   }
@@ -173,11 +183,10 @@ pub fn Game.step(edit self, direction: Direction) -> Outcome {
   }
 
   if @is_won() { return :already_left }
-  servants = @servants()
   ahead = next_to(@now.apprentice, direction)
   index = @now.blots.find_where(blot => blot.at == ahead) else {
     tile = @room.tile_at(ahead)
-    if not can_enter(tile, servants) { return :barred(tile) }
+    if not @can_enter(tile) { return :barred(tile) }
     @move_to(Position { ..@now, apprentice: ahead })
     return :walked
   }
@@ -185,7 +194,7 @@ pub fn Game.step(edit self, direction: Direction) -> Outcome {
   beyond = next_to(ahead, direction)
   tile = @room.tile_at(beyond)
   if @now.blots.any(blot => blot.at == beyond) { return :crowded }
-  if tile is :stairs or not can_enter(tile, servants) { return :stuck(tile) }
+  if tile is :stairs or not @can_enter(tile) { return :stuck(tile) }
   var blots = @now.blots
   blots[index].at = beyond
   @move_to(Position { apprentice: ahead, blots })
@@ -203,11 +212,11 @@ spec fn is_taken(position: Position, spot: Spot) -> Bool {
 }
 
 // Returns whether there's a way onto a square that nothing stands on.
-fn can_enter(tile: Tile, servants: Servants) -> Bool {
+fn Game.can_enter(self, tile: Tile) -> Bool {
   match tile {
     :floor | :gap | :stairs => true
     :wall | :moat | :letters(_) => false
-    :thing(thing) => servants.let_pass(Fixture { thing, is_occupied: false })
+    :thing(thing) => @servants().let_pass(Fixture { thing, is_occupied: false })
   }
 }
 

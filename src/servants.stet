@@ -97,12 +97,12 @@ fn Servants.is_due(self, clause: Clause, fixtures: [Fixture]) -> Bool {
 
 // One bell is enough for "BELLS RING", and one guard for "GUARDS WATCH".
 fn Servants.is_going_on(self, question: Question, fixtures: [Fixture]) -> Bool {
-  fixtures.any(
-    fixture => fixture.thing.noun == question.activity.doer
-      and describes(question.color, fixture.thing)
-      and match question.activity {
-        :ring => fixture.is_occupied
-        :watch => not @let_pass(fixture)
-      }
-  )
+  // A room may have hundreds of guards, so the orders are looked through once for each color.
+  Color.all.any(color => {
+    thing = Thing { noun: question.activity.doer, color }
+    describes(question.color, thing) and match question.activity {
+      :ring => fixtures.has(Fixture { thing, is_occupied: true })
+      :watch => fixtures.has(Fixture { thing, is_occupied: false }) and not @have_cleared(thing)
+    }
+  })
 }
