@@ -1,7 +1,7 @@
 // The player's way through the castle. This module knows nothing about the screen.
 import ./castle { Castle }
 import ./castle_file { Chamber, max_rooms }
-import ./game { Direction, Game, Position, shortfall_of }
+import ./game { Direction, Game, Position, is_finished_by, shortfall_of }
 import ./narration
 
 pub type RoomNumber = Int where 0 <= it < max_rooms
@@ -26,7 +26,7 @@ pub type App {
   // What came of the last key.
   pub readonly notice: Text = "",
 }
-  claim @number < @games.size
+  claim @number < @games.size and every number, _ in @finished { number < @games.size }
   claim every method { identical(@castle, old @castle) }
 
   // The words and walls that are played with are those of each room's plan.
@@ -177,7 +177,9 @@ pub fn App.enter(edit self, number: RoomNumber) {
 pub fn App.solution_found(self, number: RoomNumber) -> List<Direction>? {
   require number < @room_count()
   claim (result is not none) == @finished.has(number)
-  claim if result is some(steps) { shortfall_of(@castle.chambers[number].room, steps) is none }
+  claim if result is some(steps) {
+    is_finished_by(@castle.chambers[number].room, steps, may_roll: true)
+  }
 
   steps = try @finished.get(number)
   if shortfall_of(@castle.chambers[number].room, steps) is not none {

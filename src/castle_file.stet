@@ -1,5 +1,5 @@
 // Reads the text of a castle, which anyone may have written. README.md teaches the format.
-import ./game { Direction, Outcome, keys_of, shortfall_of, way_on_foot }
+import ./game { Direction, Outcome, keys_of, passes_trials, shortfall_of, way_on_foot }
 import ./room { BadPlan, Plan, Room, Tile }
 
 pub const max_file_bytes = 1_000_000
@@ -25,9 +25,20 @@ type Label = room | story | hint | solution
 
 // A draft's rooms only have to be well formed. Any others have to pass both trials too.
 pub fn read_chambers(contents: [u8], is_draft: Bool) -> List<Chamber> {
-  sections = sections_of(contents) catch fault { fail Refusal { faults: [fault] } }
+  claim if succeeds { 1 <= result.size <= max_rooms }
+  claim if succeeds and not is_draft {
+    every chamber in result { passes_trials(chamber.room, chamber.solution) }
+  }
+
+  (stray, sections) = sections_of(contents) catch fault { fail Refusal { faults: [fault] } }
   var chambers = List<Chamber>(), faults = List<Fault>()
-  for section in sections {
+  if stray is some(line) {
+    faults.push(line.fault("a castle begins with \"room: NAME\""))
+  }
+
+  for at, section in sections {
+    invariant if faults.is_empty() { chambers.size == at }
+
     chambers.push(read_chamber(section, is_draft) catch fault {
       faults.push(fault)
       continue
@@ -38,23 +49,29 @@ pub fn read_chambers(contents: [u8], is_draft: Bool) -> List<Chamber> {
   chambers
 }
 
-// Returns each room's lines, without the blank ones. Any before the first room are a section too.
-fn sections_of(contents: [u8]) -> List<List<Line>> {
+// Returns the first line that comes before any room, and each room's lines. None is blank.
+fn sections_of(contents: [u8]) -> (Line?, List<List<Line>>) {
+  claim if succeeds { 1 <= result.1.size <= max_rooms }
+
   text = contents.utf8() else {
     before = contents.split('\n').list().find_where(line => line.utf8() is none)
       else panic("no character has a line break in it")
     fail Fault { line: none, message: "line {before + 1} isn't UTF-8 text" }
   }
 
-  var sections = List<List<Line>>(), rooms = 0
+  var stray: Line? = none, sections = List<List<Line>>()
   for at, written in text.lines() {
     if written.bytes.all(byte => byte == ' ') { continue }
     line = Line { number: at + 1, text: written }
-    if line.label() == :room { rooms += 1 }
-    if line.label() == :room or sections.is_empty() { sections.push([]) }
-    sections[sections.size - 1].push(line)
+    if line.label() == :room { sections.push([]) }
+    if sections.is_empty() {
+      stray = stray else line
+    } else {
+      sections[sections.size - 1].push(line)
+    }
   }
 
+  rooms = sections.size
   if rooms == 0 {
     fail Fault { line: none, message: "it has no rooms. A room begins with \"room: NAME\"" }
   }
@@ -63,7 +80,7 @@ fn sections_of(contents: [u8]) -> List<List<Line>> {
     fail Fault { line: none, message: "it has {rooms} rooms, and {max_rooms} is the most" }
   }
 
-  sections
+  (stray, sections)
 }
 
 fn Line.fault(self, message: Str) -> Fault { Fault { line: @number, message } }
@@ -84,6 +101,8 @@ fn Line.value(self, label: Label) -> Str {
 }
 
 fn read_chamber(lines: [Line], is_draft: Bool) -> Chamber {
+  claim if succeeds and not is_draft { passes_trials(result.room, result.solution) }
+
   heading = lines[0]
   var values = Map<Label, Text>(), plan = Plan()
   for at, line in lines {
@@ -91,7 +110,6 @@ fn read_chamber(lines: [Line], is_draft: Bool) -> Chamber {
       fail line.fault("this line has a control character, U+{Int(char).hex(4).upper_ascii()}")
     }
 
-    if heading.label() != :room { fail line.fault("a castle begins with \"room: NAME\"") }
     if line.text.starts_with("#") {
       add_row(edit plan, line, is_last: at == lines.size - 1)
       continue
@@ -163,6 +181,8 @@ fn explain(flaw: BadPlan) -> Text {
 
 // Puts a room through both trials, and returns the steps that finish it.
 fn tried_solution(room: Room, lines: [Line]) -> List<Direction> {
+  claim if succeeds { passes_trials(room, result) }
+
   heading = lines[0]
   line = lines.first_where(each => each.label() == :solution)
     else fail heading.fault("the room has no solution")

@@ -1,6 +1,6 @@
 import extra/tui { Frame }
 import ./board
-import ./castle { built_in }
+import ./castle { Castle }
 import ./castle_file { Chamber }
 import ./game { Direction, Game, Outcome, keys_of }
 import ./room { Blot, Room, Spot }
@@ -89,6 +89,7 @@ pub fn squares_of(game: Game) -> List<List<Text>> {
   })
 }
 
+pub const built_in = Castle.built_in()
 pub const chambers: List<Chamber> = built_in.chambers
 
 // The keys that finish each room of the castle.

@@ -9,7 +9,7 @@ import terminal
 import unix
 import extra/term_ui as ui
 import ./app { App }
-import ./castle { Castle, Origin, built_in, built_in_file }
+import ./castle { Castle, Origin, built_in_file }
 import ./castle_file { Fault, Refusal, max_file_bytes }
 import ./game { keys_of }
 import ./view
@@ -117,6 +117,6 @@ fn main() -> u8 {
     return play(load(file.path(), file.text(), :draft) else return 1)
   }
 
-  file = options.file else return play(built_in)
+  file = options.file else return play(Castle.built_in())
   play(load(file.path(), file.text(), :file) else return 1)
 }

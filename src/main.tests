@@ -3,7 +3,7 @@ import sockets { FakeSignals }
 import system { FakeDisk, FakeEnv, FakeLog, FakeStdin, FakeStdout }
 import unix { FakeTerminal }
 import extra/tui
-import ./helpers { pantry, porch }
+import ./helpers { built_in, pantry, porch }
 
 shared type FakeStderr { out: List<u8> = [] }
 

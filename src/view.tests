@@ -1,7 +1,7 @@
 // A Session runs the view with no terminal.
-import ./castle { Origin, built_in }
+import ./castle { Origin }
 import ./game { keys_of }
-import ./helpers { arrangements_of, chambers, pantry, play, solutions }
+import ./helpers { arrangements_of, built_in, chambers, pantry, play, solutions }
 import ./room { Room }
 import ./words { Verb }
 
