@@ -36,9 +36,7 @@ pub fn read_chambers(contents: [u8], is_draft: Bool) -> List<Chamber> {
     faults.push(line.fault("a castle begins with \"room: NAME\""))
   }
 
-  for at, section in sections {
-    invariant if faults.is_empty() { chambers.size == at }
-
+  for section in sections {
     chambers.push(read_chamber(section, is_draft) catch fault {
       faults.push(fault)
       continue

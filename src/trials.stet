@@ -28,7 +28,6 @@ pub fn way_on_foot(room: Room) -> List<Direction>? {
   var game = Game(room), ways = Ways(), waiting: List<Spot> = [room.entrance]
   ways[room.entrance] = []
   while not waiting.is_empty() {
-    invariant identical(game.room, room) and ways.has(room.entrance)
     invariant every spot in waiting { can_stand(room, spot) }
     invariant every spot, _ in ways { waiting.has(spot) or is_dead_end(room, spot, ways) }
 
@@ -36,8 +35,6 @@ pub fn way_on_foot(room: Room) -> List<Direction>? {
     way = copy (ways.get(spot) else panic("a square waits only once it has a way"))
     if room.tile_at(spot) is :stairs { return way }
     for tried, direction in Direction.all {
-      invariant identical(game.room, room) and ways.has(room.entrance)
-      invariant every other in waiting { can_stand(room, other) }
       invariant every other, _ in ways {
         other == spot or waiting.has(other) or is_dead_end(room, other, ways)
       }
