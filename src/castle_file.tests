@@ -161,3 +161,22 @@ test "OPEN HOUNDS leaves a hound in the way" {
   expect faults_in(pantry.replace("DOORS ", "HOUNDS").replace("db", "hb"))
     == ["3: step 6 {refused} the apprentice is stopped by a blue hound"]
 }
+
+const scraps: List<Text> = ["", "\n", "#", " ", "@ ", "o,", "__", "IF", "room:", "é", "\x1b", "\r"]
+
+test "a damaged file is accepted, or refused in words that are safe to print" (
+  edits: List<(u16, u8, u8?)>,
+  is_draft: Bool,
+) {
+  var contents = copy (pantry + porch).bytes
+  for (place, choice, byte) in edits.first_items(4) {
+    at = place % (contents.size - 2)
+    scrap = scraps[choice % scraps.size]
+    contents = concat([contents[..at], scrap, contents[at + choice % 3..]])
+    if byte is some(any_byte) { contents[at] = any_byte }
+  }
+
+  for fault in faults_in(contents, is_draft) {
+    expect not fault.chars.any(char => char.is_unsafe_to_print())
+  }
+}

@@ -3,7 +3,7 @@ import ./castle { Origin }
 import ./game { keys_of }
 import ./helpers { arrangements_of, built_in, chambers, pantry, play, solutions }
 import ./room { Room }
-import ./words { Verb }
+import ./words { Verb, vocabulary }
 
 const right = "\x1b[C"
 const down = "\x1b[B"
@@ -733,4 +733,36 @@ test "a long name leaves space for the rest of the title, and for the map's @" {
   screen = screen_of(edit app, "m\x1b[F\r")
   expect screen.starts_with("draft: w000") and screen.contains("…  room 99 of 99\n")
   expect screen_of(edit app, "m").contains("…  @")
+}
+
+const gaps: List<Text> = ["__", "__", "_,", "_.", "  "]
+const squares: List<Text> = ["  ", "  ", "o,", "o.", "~~", ">>", "dr", "gb", "br", "mr", "hb", "er"]
+
+test "any words and things can be played as a draft, and its keys lead to the stairs" (
+  words: [(u8, u8); 7],
+  things: [u8; 8],
+  keys: List<u8>,
+) {
+  set_time_limit(120s)
+  var order = ""
+  for (word, gap) in words {
+    if not order.is_empty() { order.add(gaps[gap % gaps.size]) }
+    spelling = vocabulary[word % vocabulary.size].spelling()
+    order.add(spelling.pad_end(spelling.size.round_up(2)))
+  }
+
+  yard = things.map(thing => squares[thing % squares.size])
+  rows = ["", "@ {yard[..4].join("")}", "  >>{yard[4..].join("")}", order, ""]
+  file = "room: A\n" + rows.map(row => "##{row}".pad_end(80, '#')).join("\n")
+  var app = app_for(file, :draft), session = ui.Session.new((80, 24))
+  for key in keys.first_items(30) {
+    screen = press(edit session, edit app, ["h", "j", "k", "l", "u", "r", "i"][key % 7])
+    expect shows_reading(screen, app.game()) and wall_rows(screen) == 5
+  }
+
+  if keys_found(app, 0) is some(found) {
+    var game = Game(app.game().room)
+    for key in found.chars { expect play(edit game, "{key}") is :walked | :rolled(_) }
+    expect game.is_won()
+  }
 }
