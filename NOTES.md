@@ -1,7 +1,9 @@
 # Notes
 
 ## Open questions about the spec
-None.
+- A maker's room can have a reading that's taller than the window. The reading still comes first, so
+  the room then shrinks to the apprentice's row, and is hard to play until the window is enlarged.
+  Should the room keep a few rows instead, since the rules page has the whole reading?
 
 ## Rules that must always hold
 1. The same marks in the same gaps always mean one thing, or else are marked as nonsense.
@@ -74,7 +76,7 @@ All but rule 7 hold in drafts too.
   lacks, then its solution, and last a way by walking alone, of which a shortest is given.
 - A row's width is judged by the plan's first row. A plan that's too high is at fault on its 31st
   row, and one with two apprentices on the second's row.
-- Whatever comes before the first room gets one line of its own, as a faulty room does.
+- The first stray line before the first room gets a line of its own, as a faulty room does.
 - A file that isn't UTF-8, or has more than 99 rooms, gets one line beginning `FILE: `.
 - Tabs, line and paragraph separators, and marks that turn the direction of text count as control
   characters.

@@ -1,4 +1,5 @@
 import ./helpers { pantry, porch, steps_for }
+import ./words { vocabulary }
 
 // Returns each fault of a file with its line, or none if it's accepted.
 fn faults_in(contents: [u8], is_draft: Bool = false) -> List<Text> {
@@ -179,4 +180,13 @@ test "a damaged file is accepted, or refused in words that are safe to print" (
   for fault in faults_in(contents, is_draft) {
     expect not fault.chars.any(char => char.is_unsafe_to_print())
   }
+}
+
+const readme: [u8] = embed "../README.md"
+
+test "README.md has a room that works as shown, and every word" {
+  text = readme.utf8_lossy()
+  example = text.split_text("```").get(1) else panic("it has no example")
+  expect read_chambers(example, is_draft: false).size == 1
+  expect vocabulary.all(word => text.contains("`{word.spelling()}`"))
 }
