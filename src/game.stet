@@ -100,15 +100,18 @@ fn Game.sentences(self) -> List<Sentence> {
   marks = @marks()
   var sentences = List<Sentence>()
   for line in @room.lines {
-    prove line.map(printed => marked(printed, marks))
+    prove line.map(printed => @marked(printed, marks))
       == line.map(printed => as_marked(printed, @now.blots))
-    sentences.append(sentences_of(line.map(printed => marked(printed, marks))))
+    sentences.append(sentences_of(line.map(printed => @marked(printed, marks))))
   }
 
   sentences
 }
 
-fn marked(printed: Printed, marks: Map<Spot, Mark>) -> Marked {
+fn Game.marked(self, printed: Printed, marks: Map<Spot, Mark>) -> Marked {
+  proved require every spot: Spot { marks.get(spot) == @mark_at(spot) }
+  claim result == as_marked(printed, @now.blots)
+
   mark: Mark? = if printed.gap_after is some(gap) { marks.get(gap) } else { none }
   Marked { word: printed.word, mark }
 }
