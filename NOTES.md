@@ -1,9 +1,7 @@
 # Notes
 
 ## Open questions about the spec
-- A maker's room can have a reading that's taller than the window. The reading still comes first, so
-  the room then shrinks to the apprentice's row, and is hard to play until the window is enlarged.
-  Should the room keep a few rows instead, since the rules page has the whole reading?
+None.
 
 ## Rules that must always hold
 1. The same marks in the same gaps always mean one thing, or else are marked as nonsense.
@@ -18,6 +16,8 @@
 10. Except on the ending page, `q` never loses a tick or a move without asking first.
 11. Keys that a draft prints always lead from that room's start to its stairs.
 12. No file, whatever its bytes, crashes the game, hangs it or garbles my terminal.
+13. `g` never moves a blot.
+14. `g` either brings me to the stairs or leaves me where I am, never partway.
 
 All but rule 7 hold in drafts too.
 
@@ -44,6 +44,11 @@ All but rule 7 hold in drafts too.
 - A step's notice tells of what really changed, so a door that's held open is said to shut only once
   it's left empty. "Blue gates shut" means that at least one did.
 - Words are solid. Blots are pushed one at a time, never pulled, and won't go onto the stairs.
+- `g` goes wherever steps that push no blot could, so it may cross a bell or a guard's post to open
+  a door on the way. Of several stairs, it takes those that are the fewest steps away, then the
+  topmost, then the leftmost. The whole walk is one move.
+- With no such way, `g` says "There's no clear way to the stairs.", and is no move. On the stairs it
+  does nothing, and even the notice stays.
 - A restart can be undone. Undo and restart act only on the room that the apprentice is in.
 - Each room keeps its own position and moves. Coming back to it, by the map or by the stairs, puts
   the apprentice where he left off.
@@ -65,6 +70,12 @@ All but rule 7 hold in drafts too.
   room with no hint, `i` says "This room has no hint.", and the rules page gains nothing.
 - In a small window the story and the legend go first, and then the room scrolls. If even the
   reading doesn't fit, the rules page scrolls through all of it, in as little as 2 columns by 3 rows.
+- In a window of 24 rows or more, the room keeps seven rows, or all of its own if it has fewer. The
+  title, the notice and the keys keep theirs. A reading that doesn't fit in the rest is shown from
+  the top, even if that ends partway through a clause, and its last row says "More on the rules
+  page." In a shorter window, the room gives up all but one row first.
+- In a window of a few columns, a notice can wrap so far that it leaves the reading no row. It's then
+  cut short sooner than take one of the room's seven.
 - A story, or a hint or notice of more than 80 columns, is cut short with `…` sooner than take a row
   from the room or its reading. Spare rows go to the hint, then the legend, then the story. The
   rules page has the story and the hint whole. A long name is cut short in the title and on the map.
@@ -87,6 +98,7 @@ All but rule 7 hold in drafts too.
 - Any text will do as a draft's solution, but a second `solution:` line is still a fault.
 - Everything stands as at the start after a restart, or when the apprentice and the blots are back
   in their places, even if two blots of one kind have changed places.
+- A walk by `g` counts as the steps of a shortest way to those stairs, so the keys are all `hjkl`.
 - A ticked room's keys stay through undo and restart, until the apprentice is next on its stairs. An
   undo that puts him back on them counts, and brings back the keys that led there.
 - The keys are printed even if there are more than 2,000, or they move no blot. `--check` would then
