@@ -1,5 +1,5 @@
 // Play in one room: walking, rolling blots, and taking moves back.
-part arrangement, trials
+part arrangement, trials, walks
 
 import ./room { Blot, Printed, Room, Spot, Tile }
 import ./sentences { Mark, Marked, Sentence, cut_at_periods, sentences_of }

@@ -118,6 +118,19 @@ test "a way on foot may need a bell or a post to be stood on, and is a shortest 
   expect way_on_foot(Room.from_plan(watching + "@ mr  db>>")) is none
 }
 
+fn walks_after(plan: Str, keys: Str) -> List<Text> {
+  var game = game_in(plan)
+  _ = play(edit game, keys)
+  game.shortest_walks().map(walk => keys_of(walk.steps))
+}
+
+test "walks start from where everything stands now, and lead to each of the nearest stairs" {
+  expect walks_after(hall, "").is_empty()
+  expect walks_after(hall, "j") == ["khh"]
+  expect walks_after(">>  @   >>", "") == ["hh", "ll"]
+  expect walks_after(">>  @   >>", "l") == ["l"]
+}
+
 const yard_squares: List<Text> = ["  ", "  ", "##", "o,", "er", "eb", "dr", "gb", "br", "mr", "mb"]
 
 test "among any things, a way on foot is found just when there is one" (choices: [u8; 10]) {
