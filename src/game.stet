@@ -223,6 +223,15 @@ fn Game.can_enter(self, tile: Tile) -> Bool {
   }
 }
 
+// Goes to the nearest stairs in one move. Returns false if he can't walk there without pushing a
+// blot. On the stairs, he stays where he is.
+pub fn Game.walk_to_stairs(edit self) -> Bool {
+  if @is_won() { return true }
+  walk = @best_walk() else return false
+  @move_to(Position { ..@now, apprentice: walk.end })
+  true
+}
+
 // Takes back the last move. Returns false if there's none.
 pub fn Game.undo(edit self) -> Bool {
   claim result == not (old @past).is_empty()
@@ -243,13 +252,19 @@ pub fn Game.restart(edit self) {
 
 // Returns the steps that led here from when everything last stood as at the start.
 pub fn Game.steps_since_start(self) -> List<Direction> {
-  var steps = List<Direction>(), at = @past.size, later = @now
-  while not looks_like_start(@room, later) {
-    at -= 1
-    way = Direction.all.find_where(each => next_to(@past[at].apprentice, each) == later.apprentice)
-      else panic("only a restart is no step, and that leads to the start")
-    steps.push(Direction.all[way])
-    later = @past[at]
+  var game = copy self, steps = List<Direction>()
+  while not looks_like_start(@room, game.now) {
+    later = game.now.apprentice
+    if not game.undo() { panic("a game's first position is the start") }
+    if Direction.all.first_where(each => next_to(game.now.apprentice, each) == later)
+        is some(step) {
+      steps.push(step)
+    } else {
+      // That move was a walk to the stairs. It may have crossed the start, so it's taken again, to
+      // be taken back a step at a time.
+      walk = game.best_walk() else panic("any other move is a restart, and leads to the start")
+      for direction in walk.steps { _ = game.step(direction) }
+    }
   }
 
   steps.reversed()

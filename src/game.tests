@@ -1,4 +1,4 @@
-import ./helpers { is_open, play }
+import ./helpers { is_open, nearest_stairs, play }
 import ./servants { Thing }
 import ./words { written }
 
@@ -152,9 +152,71 @@ test "among any things, a way on foot is found just when there is one" (choices:
   }
 }
 
+// Returns the column and the row of the stairs that are walked to from the start.
+fn stairs_reached(plan: Str) -> (Int, Int)? {
+  var game = game_in(plan)
+  if game.walk_to_stairs() { (game.now.apprentice.column, game.now.apprentice.row) } else { none }
+}
+
+test "a walk leads to the stairs that are the fewest steps away, then topmost, then leftmost" {
+  expect stairs_reached(">>##@     >>\n      ######") == (5, 0)
+  expect stairs_reached(">>    @ \n######>>") == (3, 1)
+  expect stairs_reached("  @   >>\n>>######") == (3, 0)
+  expect stairs_reached("##  @   \n>>  ##  \n######>>") == (0, 1)
+  expect stairs_reached(">>####>>\n##  ##  \n##  @   ") == (3, 0)
+  expect stairs_reached("  @   \n>>  >>") == (0, 1)
+}
+
+test "a walk goes round a blot, and never through it" {
+  expect stairs_reached("@ o,>>\n      ") == (2, 0)
+  expect stairs_reached("@ o,  \n##>>##") is none
+}
+
+test "a walk finds each door as it would be when the apprentice got there" {
+  expect stairs_reached("OPEN__DOORS __IF__BELLS __RING\n@   erdb>>") == (4, 1)
+  expect stairs_reached("OPEN__DOORS __IF__BELLS __RING\n@ er  db>>") is none
+  expect stairs_reached("OPEN__DOORS __UNLESS__BELLS __RING\n@ erdb>>") is none
+}
+
+test "after any steps among any things, a walk does as the slow model says, in one move" (
+  choices: [u8; 15],
+  directions: [Direction; 4],
+) {
+  squares = yard_squares + ["  ", "  ", ">>", ">>"]
+  yard = choices.map(choice => squares[choice % squares.size])
+  var game = game_in("""
+    OPEN__DOORS __IF__RED __BELLS __RING##OPEN__GATES __UNLESS__RED __GUARDS__WATCH ##
+    LOWER __BRIDGES __UNLESS__BLUE__BELLS __RING##DISMISS __RED __GUARDS##
+    ##########
+    {yard[..5].join("")}
+    {yard[5..7].join("")}@ {yard[7..10].join("")}
+    {yard[10..].join("")}
+    """)
+  for direction in directions {
+    _ = game.step(direction)
+    var walker = copy game
+    nearest = nearest_stairs(game)
+    expect walker.walk_to_stairs() == (nearest is not none)
+    if nearest is some((end, distance)) and distance > 0 {
+      expect walker.now == Position { ..game.now, apprentice: end }
+      expect walker.past == game.past + [game.now]
+
+      steps = walker.steps_since_start()
+      var again = Game(game.room)
+      for step in steps { expect again.step(step) is :walked | :rolled(_) }
+      expect again.now == walker.now and steps.size <= game.past.size + distance
+    } else {
+      expect walker.now == game.now and walker.past == game.past
+    }
+  }
+}
+
 fn keys_since_start(plan: Str, keys: Str) -> Text {
   var game = game_in(plan)
-  _ = play(edit game, keys)
+  for key in keys.chars {
+    if key == 'g' { _ = game.walk_to_stairs() } else { _ = play(edit game, "{key}") }
+  }
+
   keys_of(game.steps_since_start())
 }
 
@@ -162,6 +224,16 @@ test "steps are counted from when the apprentice and every blot last stood as at
   expect keys_since_start("  @ o,  ", each("", "hl", "k")) == ""
   expect keys_since_start("  @ o,  ", "hlkl") == "l"
   expect keys_since_start("  @ o,  ", "lhh") == "lhh"
+}
+
+test "a walk to the stairs counts as its steps, and only from the start if it crosses that" {
+  expect keys_since_start(hall, "jg") == "jkhh"
+  expect keys_since_start("    @   >>", each("g", "lg", "hhg")) == "ll"
+  expect keys_since_start("  o,@   >>", "hg") == "hlll"
+}
+
+test "a step onto the stairs is kept, though a walk would have chosen others" {
+  expect keys_since_start(">>@ >>", "l") == "l" and keys_since_start(">>@ >>", "g") == "h"
 }
 
 test "two blots that have changed places stand as at the start, if they're of one kind" {

@@ -73,6 +73,28 @@ pub fn is_open(room: Room) -> Bool {
   can_walk_out(edit game, edit seen)
 }
 
+// Tries every way that rolls no blot, and notes the fewest steps that reach each square.
+fn wander(edit game: Game, distance: Int, edit fewest: Map<Spot, Int>) {
+  if fewest.get(game.now.apprentice) is some(known) and known <= distance { return }
+  fewest[game.now.apprentice] = distance
+  for direction in Direction.all {
+    outcome = game.step(direction)
+    if outcome is :walked { wander(edit game, distance + 1, edit fewest) }
+    if outcome is :walked | :rolled(_) { _ = game.undo() }
+  }
+}
+
+// A slow model of which stairs `g` leads to, and how many steps away they are.
+pub fn nearest_stairs(game: Game) -> (Spot, Int)? {
+  var wanderer = copy game, fewest = Map<Spot, Int>()
+  wander(edit wanderer, 0, edit fewest)
+  fewest
+    .map((spot, distance) => (spot, distance))
+    .filter(((spot, _)) => game.room.tile_at(spot) is :stairs)
+    .sorted_by(((spot, distance)) => (distance, spot.row, spot.column))
+    .first()
+}
+
 pub fn drawn(game: Game, size: (Int, Int)) -> Frame {
   var frame = Frame.new(size)
   board.draw(edit frame, game)

@@ -7,6 +7,11 @@ data Walk { steps: List<Direction>, end: Spot }
 // The squares that have been reached, and how.
 type Ways = Map<Spot, List<Direction>>
 
+// Of the nearest stairs, this leads to the topmost, and then the leftmost.
+fn Game.best_walk(self) -> Walk? {
+  @shortest_walks().min_by(walk => (walk.end.row, walk.end.column))
+}
+
 // Returns a shortest walk to each of the stairs that are the fewest steps away. While the blots
 // stay put, all else follows from where the apprentice stands, so each square is tried once.
 fn Game.shortest_walks(self) -> List<Walk> {
