@@ -56,7 +56,7 @@ pub type App {
   }
 
   // Apart from a move, an undo or a restart, a room changes only if it's entered on its stairs.
-  claim every method except [step, undo, restart] {
+  claim every method except [step, walk_to_stairs, undo, restart] {
     every number in 0..@games.size {
       if not (old @games[number]).is_won() { identical(@games[number], old @games[number]) }
     }
@@ -94,18 +94,29 @@ pub fn App.step(edit self, direction: Direction) {
 
   before = narration.active_things(@game())
   outcome = @games[@number].edit_value(game => game.step(direction))
-  if @game().is_won() {
-    @finished[@number] = @game().steps_since_start()
-    @notice = "You reach the stairs! Press Enter to go on."
-  } else {
-    @notice = narration.narrate(outcome, @game(), before)
-  }
+  if @game().is_won() { @tick_off() } else { @notice = narration.narrate(outcome, @game(), before) }
 }
 
 spec fn after_step(game: Game, direction: Direction) -> Game {
   var next = copy game
   _ = next.step(direction)
   next
+}
+
+pub fn App.walk_to_stairs(edit self) {
+  if @game().is_won() { return }
+  if @games[@number].edit_value(game => game.walk_to_stairs()) {
+    @tick_off()
+  } else {
+    @notice = "There's no clear way to the stairs."
+  }
+}
+
+fn App.tick_off(edit self) {
+  proved require @game().is_won()
+
+  @finished[@number] = @game().steps_since_start()
+  @notice = "You reach the stairs! Press Enter to go on."
 }
 
 pub fn App.undo(edit self) {

@@ -193,7 +193,7 @@ test "a draft prints its keys after the screen is put back, however it's quit" {
   run_as_written()
   Terminal.has_piped_output = each(false, true)
   (ending, code) = each(("rqy", 0), ("\rq", 0), ("r\x03", 130), ("q\x03", 130))
-  Stdin.after(1s, "hhrlkjjlulllllk" + ending)
+  Stdin.after(1s, each("hhrlkjjlulllllk", "ljg") + ending)
   expect run_with("--draft a.txt", unsolved) == code and Stdout.out.contains("draft: The Pantry")
   expect printed_afterward() == "room: The Pantry\nsolution: ljlllllk\n"
 }

@@ -121,6 +121,7 @@ fn floor_page(edit app: App, columns: Size, rows: Int) {
     }
   }
 
+  if ui.is_pressed(:char('g')) { app.walk_to_stairs() }
   if ui.is_pressed(:char('u')) or is_backspace_pressed() { app.undo() }
   if ui.is_pressed(:char('r')) { app.restart() }
   if ui.is_pressed(:enter) { app.climb_stairs() }
@@ -175,6 +176,7 @@ fn draw_floor(
   key_line([
     ("?", "rules"),
     ("arrows", "move"),
+    ("g", "stairs"),
     ("u", "undo"),
     ("r", "restart"),
     ("i", "hint"),

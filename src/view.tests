@@ -1,8 +1,8 @@
 // A Session runs the view with no terminal.
 import ./castle { Origin }
 import ./game { keys_of }
-import ./helpers { arrangements_of, built_in, chambers, pantry, play, solutions }
-import ./room { Room }
+import ./helpers { arrangements_of, built_in, chambers, nearest_stairs, pantry, play, solutions }
+import ./room { Room, Spot }
 import ./words { Verb, vocabulary }
 
 const right = "\x1b[C"
@@ -204,6 +204,7 @@ const other_keys: List<Text> = [
   "j",
   "k",
   "l",
+  "g",
   "u",
   "r",
   "i",
@@ -492,7 +493,17 @@ test "no keys crash the game, or hide the apprentice or the reading, in a window
 // With only three rooms, random deeds often come back to one.
 type EarlyRoom = Int where 0 <= it < 3
 
-type Deed = walk(Direction) | solve | undo | restart | climb | visit(EarlyRoom) | hint | nearly_quit
+type Deed =
+  | walk(Direction)
+  | solve
+  | nearly_solve
+  | to_stairs
+  | undo
+  | restart
+  | climb
+  | visit(EarlyRoom)
+  | hint
+  | nearly_quit
 
 // A slow model of the way through the castle. It has each room's moves as the keys that made them.
 type Diary {
@@ -505,11 +516,17 @@ type Diary {
 
 fn replayed(room: RoomNumber, keys: Str) -> Game {
   var game = Game(chambers[room].room)
-  for key in keys.chars {
-    if key == 'r' { game.restart() } else { _ = play(edit game, "{key}") }
-  }
-
+  for key in keys.chars { make_move(edit game, key) }
   game
+}
+
+// The model's own walks are checked as they're written.
+fn make_move(edit game: Game, key: Char) {
+  match key {
+    'r' => game.restart()
+    'g' => _ = game.walk_to_stairs()
+    else => _ = play(edit game, "{key}")
+  }
 }
 
 fn Diary.game(self) -> Game { replayed(@here, @moves[@here]) }
@@ -529,8 +546,10 @@ fn Diary.note_stairs(edit self) {
   var game = replayed(@here, ""), keys = ""
   start = copy game.now
   for key in @moves[@here].chars {
-    if key == 'r' { game.restart() } else { _ = play(edit game, "{key}") }
-    keys = if game.now == start { "" } else { "{keys}{key}" }
+    // Any shortest way will do for a walk, so only its length is noted.
+    steps = if key == 'g' { "g".repeat(nearest_stairs(game)?.1 else 0) } else { "{key}" }
+    make_move(edit game, key)
+    keys = if game.now == start { "" } else { keys + steps }
   }
 
   @ticks[@here] = keys
@@ -547,6 +566,17 @@ fn Diary.follow(edit self, deed: Deed) -> Text {
     :solve => {
       @write("r" + solutions[@here])
       "r" + solutions[@here]
+    }
+    :nearly_solve => {
+      keys = "r" + solutions[@here][..solutions[@here].size - 4]
+      @write(keys)
+      keys
+    }
+    :to_stairs => {
+      end = nearest_stairs(@game())?.0 else @game().now.apprentice
+      @write("g")
+      expect @game().now.apprentice == end
+      "g"
     }
     :undo => {
       _ = @moves[@here].pop()
@@ -590,6 +620,12 @@ fn Diary.marks(self) -> List<Text> {
   marks
 }
 
+// Puts a g in the keys wherever the model's keys have one.
+fn with_walk_hidden(keys: Str, modeled: Str) -> Text {
+  walk_size = modeled.count("g")
+  keys[..keys.size - walk_size] + "g".repeat(walk_size)
+}
+
 test "wherever the apprentice goes, every room keeps its moves, mark, keys and hint" (
   deeds: List<Deed>,
 ) {
@@ -609,7 +645,9 @@ test "wherever the apprentice goes, every room keeps its moves, mark, keys and h
   for room, keys in diary.moves {
     game = replayed(room, keys)
     expect app.games[room].now == game.now and app.games[room].past == game.past
-    expect keys_found(app, room) == diary.ticks.get(room)
+    expect keys_found(app, room)
+        .map(found => with_walk_hidden(found, diary.ticks.get(room) else ""))
+      == diary.ticks.get(room)
   }
 
   _ = press(edit session, edit app, "q")
@@ -663,6 +701,105 @@ test "a ticked room's keys are those by which the apprentice last came to be on 
   expect pantry_keys_after("ljlllllk" + "r" + "ljhllllllk") == "ljhllllllk"
   expect pantry_keys_after("ljlllllk" + "u" + "hlk") == "ljlllllhlk"
   expect pantry_keys_after("ljlllllk" + "r" + "ljhllllllk" + "u".repeat(11)) == "ljlllllk"
+}
+
+const no_way = "There's no clear way to the stairs."
+const arrival = "You reach the stairs! Press Enter to go on."
+
+test "with no clear way, g says so, and is no move" {
+  expect screen_after("g").contains(no_way)
+  expect squeezed(screen_after("g").replace(no_way, "")) == squeezed(screen_after(""))
+  expect screen_after("gu").contains("There's nothing to take back.") and quits_after("gq")
+}
+
+test "the row of keys has g" {
+  expect screen_after("")
+    .ends_with("\n? rules  arrows move  g stairs  u undo  r restart  i hint  m map  q quit")
+}
+
+test "g finishes a room that's been solved, just as walking does" {
+  keys = to_the_comma + "g"
+  expect screen_after(keys) == screen_after(solutions[0])
+  expect screen_after(keys).contains(arrival) and screen_after(keys).contains("DOORS , AND")
+  expect marks_on(screen_after(keys + "m")) == ["✓ 1"]
+  expect screen_after(keys + "\r").contains("The Drawbridge")
+}
+
+test "in every room, g spares the walk after the last push" {
+  number = each(0..chambers.size)
+  var game = Game(chambers[number].room), last_push = 0
+  for at, direction in chambers[number].solution {
+    if game.step(direction) is :rolled(_) { last_push = at }
+  }
+
+  expect screen_after(solutions[number][..last_push + 1] + "g", number)
+    == screen_after(solutions[number], number)
+}
+
+const above_the_period = Spot { column: 7, row: 2 }
+
+test "one u takes back the whole walk, and the tick stays" {
+  var app = app_for(pantry)
+  expect screen_of(edit app, each("ljgu", "ljggu")).contains("DOORS . NEVER")
+  expect app.game().now.apprentice == above_the_period
+  expect marks_on(screen_of(edit app, "m")) == ["✓ 1"]
+  screen = screen_of(edit app, "mug")
+  expect screen.contains("DOORS __NEVER") and screen.contains(no_way)
+}
+
+test "on the stairs, g leaves even the notice alone" {
+  keys = to_the_comma + "g" + each("", "i", "ru")
+  expect screen_after(keys + "g") == screen_after(keys)
+}
+
+test "a walk can be taken back after its room has been left and restarted" {
+  var app = App.new(built_in)
+  _ = screen_of(edit app, to_the_comma)
+  above_the_comma = copy app.game().now
+  expect screen_of(edit app, "g\r" + go_to(0)) == screen_after("")
+  _ = screen_of(edit app, "u")
+  expect app.game().is_won()
+  _ = screen_of(edit app, "u")
+  expect app.game().now == above_the_comma
+}
+
+const landing = """
+  room: The Landing
+  solution: jhh
+  ##############
+  ######@ ######
+  ##>>  o,  >>##
+  ######  ######
+  ##############
+  """
+
+test "g pushes no blot, and takes the nearer stairs, or else the left ones" {
+  var app = app_for(landing)
+  expect screen_of(edit app, "g").contains(no_way) and app.game().now.blots == app.game().room.blots
+  (keys, column) = each(("jg", 1), ("jlg", 5))
+  expect screen_of(edit app, keys).contains(arrival)
+  expect app.game().now.apprentice == Spot { column, row: 2 }
+}
+
+test "g does nothing on the map or the rules page, or as an answer to the question" {
+  var app = app_for(pantry), session = ui.Session.new((80, 24))
+  (page, way_back) = each(("m", "m"), ("?" + down, "?"), ("", ""))
+  before = press(edit session, edit app, "lj" + page)
+  expect press(edit session, edit app, if page.is_empty() { "qg" } else { "g" }) == before
+  expect marks_on(press(edit session, edit app, way_back + "m")) == ["… 1"]
+  expect app.game().now.apprentice == above_the_period
+}
+
+test "g does nothing on the ending page" {
+  var app = app_for(pantry)
+  ending = screen_of(edit app, "ljg\r")
+  expect ending.contains("The end") and screen_of(edit app, "g") == ending
+}
+
+test "a ticked room's keys have the steps of a walk, even once an undo brings it back" {
+  expect pantry_keys_after(each("ljg", "gljlgg", "ljgug", "ljgr", "ljgru")) == "ljlllllk"
+  expect pantry_keys_after("ljg" + "r" + "ljhg") == "ljhllllllk"
+  expect pantry_keys_after("ljg" + "r" + "ljhg" + "u".repeat(5)) == "ljlllllk"
 }
 
 test "a draft says so in each room's title, and may have a room that's impossible" {
@@ -756,7 +893,7 @@ test "any words and things can be played as a draft, and its keys lead to the st
   file = "room: A\n" + rows.map(row => "##{row}".pad_end(80, '#')).join("\n")
   var app = app_for(file, :draft), session = ui.Session.new((80, 24))
   for key in keys.first_items(30) {
-    screen = press(edit session, edit app, ["h", "j", "k", "l", "u", "r", "i"][key % 7])
+    screen = press(edit session, edit app, ["h", "j", "k", "l", "g", "u", "r", "i"][key % 8])
     expect shows_reading(screen, app.game()) and wall_rows(screen) == 5
   }
 
