@@ -16,6 +16,10 @@ const margin_width = 10
 // In a shorter window than this, the story and the legend give way to the room and its reading.
 const full_height = 23
 
+// In a window of at least this height, the room keeps a few rows however tall its reading is.
+const min_height_for_kept_rows = 24
+const kept_room_rows = 7
+
 // In a narrower window than this, a margin would leave the text beside it little space or none.
 const min_width_for_margin = 2 * margin_width
 
@@ -149,10 +153,12 @@ fn draw_floor(
 
   // The title, the notice and the keys have a row each. Any that are left over by the room and its
   // reading go to the rest of the notice, then to the legend, and then to the story.
-  spare = rows - 3 - game.room.tiles.size - reading.sum(row => row.height(width))
+  reading_height = reading.sum(row => row.lines(width).size)
+  spare = rows - 3 - game.room.tiles.size - reading_height
   is_long = tui.display_width(notice) > page_width
   told = if is_long { excerpt(notice, width, 1 + max(spare, 0)) } else { "{notice}" }
-  for_story = spare - max(tui.wrap([Run { text: told }], width).size, 1)
+  notice_height = max(tui.wrap([Run { text: told }], width).size, 1)
+  for_story = spare - notice_height
   has_legend = columns >= page_width and rows >= full_height and for_story >= 0
 
   // This comes first, so that no window is too narrow for it.
@@ -169,9 +175,15 @@ fn draw_floor(
     ui.styled_text(board.legend(game), wraps: false, align: :center)
   }
 
-  // An empty notice keeps its row, so that the reading doesn't jump.
-  ui.text(if told.is_empty() { " " } else { told }, style: news, align: :center)
-  for row in reading { row.draw(columns) }
+  below_room = rows - 2 - min(game.room.tiles.size, kept_room_rows)
+  if rows < min_height_for_kept_rows or notice_height + reading_height <= below_room {
+    draw_notice(told)
+    for row in reading { row.draw(columns) }
+  } else {
+    draw_notice(if notice_height > below_room { excerpt(told, width, below_room) } else { told })
+    if notice_height < below_room { draw_top(reading, width, below_room - notice_height) }
+  }
+
   ui.spacer()
   key_line([
     ("?", "rules"),
@@ -183,6 +195,22 @@ fn draw_floor(
     ("m", "map"),
     ("q", "quit"),
   ])
+}
+
+// An empty notice keeps its row, so that the reading doesn't jump.
+fn draw_notice(notice: Str) {
+  ui.text(if notice.is_empty() { " " } else { notice }, style: news, align: :center)
+}
+
+// Draws the top of a reading that's too tall for these rows.
+fn draw_top(reading: [LabeledRow], width: Size, rows: Int) {
+  require rows > 0
+
+  for line in reading.flat_map(row => row.lines(width)).first_items(rows - 1) {
+    ui.styled_text(line, wraps: false)
+  }
+
+  ui.label("More on the rules page.", quiet)
 }
 
 // This page scrolls, so the whole reading can be seen here in a window that's too small for it.
@@ -295,9 +323,16 @@ fn LabeledRow.draw(self, columns: Int) {
   })
 }
 
-fn LabeledRow.height(self, width: Size) -> Size {
-  if width < min_width_for_margin { return tui.wrap(@without_margin(), width).size }
-  tui.wrap(@runs, width - margin_width).size
+// Returns the rows of the screen that `draw` fills.
+fn LabeledRow.lines(self, width: Size) -> List<List<Run>> {
+  if width < min_width_for_margin { return tui.wrap(@without_margin(), width) }
+  var lines = tui.wrap(@runs, width - margin_width)
+  for at, edit line in lines {
+    label = if at == 0 { @label } else { "" }
+    line.insert(0, Run { text: label.pad_end(margin_width), style: @style })
+  }
+
+  lines
 }
 
 fn LabeledRow.without_margin(self) -> List<Run> {

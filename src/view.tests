@@ -365,11 +365,13 @@ fn shows_reading(screen: Str, game: Game) -> Bool {
 
 fn height_of(text: Str, columns: Int) -> Int { tui.wrap([Run { text }], columns).size }
 
-// Returns the rows that the floor page needs for its whole reading and its notice. The title, the
-// keys and the room take one each.
-fn rows_needed(app: App, columns: Int) -> Int {
+// Returns the rows that the floor page needs for its whole reading and its notice, in a window of
+// some height. The title and the keys take one each.
+fn rows_needed(app: App, columns: Int, rows: Int) -> Int {
   width = min(columns, 80)
-  3
+  for_room = if rows < 24 { 1 } else { min(app.game().room.tiles.size, 7) }
+  2
+    + for_room
     + max(height_of(app.notice, width), 1)
     + reading_of(app.game()).sum(((_, text)) => height_of(text, width - 10))
 }
@@ -388,12 +390,14 @@ test "the reading is up to date after every key that finishes a room, and every 
   expect app.game().past.is_empty() and app.game().now.apprentice == chambers[number].room.entrance
 }
 
-test "the room gives up all but one row before the reading loses anything" {
+test "the room gives up all but one row, or seven in a tall window, before the reading loses any" {
   var app = App.new(built_in)
   app.enter(each(0..chambers.size))
   if each(false, true) { app.give_hint() }
   columns = each(20, 30, 44, 79, 80, 121)
-  screen = screen_of(edit app, "", (columns, rows_needed(app, columns)))
+  var rows = 0
+  while rows < rows_needed(app, columns, rows) { rows += 1 }
+  screen = screen_of(edit app, "", (columns, rows))
   expect shows_reading(screen, app.game()) and screen.contains("@")
 }
 
@@ -481,7 +485,7 @@ test "no keys crash the game, or hide the apprentice or the reading, in a window
   for choice in choices.first_items(40) {
     frame = session.render((edit provider) => with ui.View = edit provider { show(edit app) })
     if app.page is :floor and columns >= 40 and rows >= 16 { expect frame.text().contains("@") }
-    if app.page is :floor and columns >= 20 and rows >= rows_needed(app, Int(columns)) {
+    if app.page is :floor and columns >= 20 and rows >= rows_needed(app, Int(columns), Int(rows)) {
       expect shows_reading(frame.text(), app.game())
     }
 
@@ -870,6 +874,77 @@ test "a long name leaves space for the rest of the title, and for the map's @" {
   screen = screen_of(edit app, "m\x1b[F\r")
   expect screen.starts_with("draft: w000") and screen.contains("…  room 99 of 99\n")
   expect screen_of(edit app, "m").contains("…  @")
+}
+
+const more = "More on the rules page."
+const bottom_wall = "#".repeat(28) + "\n"
+
+// The Pantry, with more rows above its bottom wall.
+fn pantry_with(rows: Str) -> Text { pantry.trim_suffix(bottom_wall) + rows + bottom_wall }
+
+const tall_pantry = pantry_with("##SHUT__GATES ##############\n".repeat(19))
+
+test "a tall reading leaves the room seven rows, and says where the rest is" {
+  var app = app_for(tall_pantry)
+  screen = screen_of(edit app, "")
+  lines = screen.lines()
+  expect lines.size == 24 and lines[0] == "The Pantry  room 1 of 1"
+  expect wall_rows(lines[1..8].join("\n")) == 7 and screen.contains("@") and lines[8] == ""
+  expect lines[9] == "withheld  [OPEN (DOORS) NEVER]."
+  expect lines[10..22].all(line => line == "obeyed    [SHUT (GATES)].")
+  expect lines[22] == more and lines[23].ends_with("q quit")
+  expect shows_reading(screen_of(edit app, "?"), app.game())
+}
+
+test "a reading that just fits beside seven rows is whole" {
+  var app = app_for(tall_pantry)
+  rows = each(29, 30, 31, 40)
+  screen = screen_of(edit app, "", (80, rows))
+  expect shows_reading(screen, app.game()) == (rows >= 30) and screen.contains(more) == (rows < 30)
+  expect wall_rows(screen) == max(rows - 23, 7)
+}
+
+test "in a shorter window, the reading still comes first" {
+  var app = app_for(pantry_with("##SHUT__GATES ##############\n".repeat(18)))
+  screen = screen_of(edit app, "", (80, 23))
+  expect wall_rows(screen) == 1 and shows_reading(screen, app.game()) and not screen.contains(more)
+}
+
+test "at any width, a tall reading is its own top rows, below the room and the whole notice" {
+  set_time_limit(120s)
+  wall = "#".repeat(80) + "\n"
+  orders = "##" + "SHUT__GATES _.".repeat(4) + "SHUT__GATES _.NEVER ##\n"
+  wordy = "##" + "OPEN__GATES __AND __".repeat(3) + "SHUT__GATES ######\n"
+  plan = wall + "##@ ##>>" + wall[8..] + (wordy + orders + orders).repeat(each(1, 2, 9)) + wall
+  var app = app_for("room: A\nhint: {tale(300)}\n{plan}", :draft)
+  _ = screen_of(edit app, each("", "g"))
+  columns = each(6..80)
+  rows = each(24, 25)
+  kept = min(app.game().room.tiles.size, 7)
+  lines = screen_of(edit app, "", (columns, rows)).lines().map(line => "{line}")
+  whole = screen_of(edit app, "", (columns, 900)).lines().map(line => "{line}")
+
+  // With space to spare, the room has a blank row above it and another below.
+  below_room = whole[3 + app.game().room.tiles.size..899]
+  needed = (below_room.find_last_where(line => not line.is_empty()) else panic("it's blank")) + 1
+  if needed > rows - 2 - kept {
+    expect wall_rows(lines[1..1 + kept].join("\n")) == kept
+    expect lines[1 + kept..rows - 2] == below_room[..rows - 3 - kept]
+    expect lines[rows - 2] == tui.truncate(more, columns)
+  } else {
+    expect squeezed(lines.join("")).contains(squeezed(below_room.join("")))
+  }
+
+  expect lines.size == rows and lines[0] == whole[0] and lines[rows - 1] == whole[899]
+}
+
+test "no notice takes the room's seven rows, however long it is or narrow the window" {
+  var app = app_for(tall_pantry.replace("Cut off the NEVER.", tale(each(20, 80, 3_000))))
+  columns = each(2..12)
+  screen = screen_of(edit app, "i", (columns, 24))
+  lines = screen.lines()
+  expect lines.size == 24 and lines[2].contains("@") and lines[8].trim().starts_with("w")
+  expect lines[23].starts_with("?")
 }
 
 const gaps: List<Text> = ["__", "__", "_,", "_.", "  "]
