@@ -104,12 +104,22 @@ spec fn after_step(game: Game, direction: Direction) -> Game {
 }
 
 pub fn App.walk_to_stairs(edit self) {
+  claim identical(@game(), after_walk(old @game()))
+  claim if @game().is_won() and not (old @game()).is_won() { @finished.has(@number) }
+  claim if (old @game()).is_won() { identical(self, old self) }
+
   if @game().is_won() { return }
   if @games[@number].edit_value(game => game.walk_to_stairs()) {
     @tick_off()
   } else {
     @notice = "There's no clear way to the stairs."
   }
+}
+
+spec fn after_walk(game: Game) -> Game {
+  var next = copy game
+  _ = next.walk_to_stairs()
+  next
 }
 
 fn App.tick_off(edit self) {

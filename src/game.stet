@@ -226,6 +226,18 @@ fn Game.can_enter(self, tile: Tile) -> Bool {
 // Goes to the nearest stairs in one move. Returns false if he can't walk there without pushing a
 // blot. On the stairs, he stays where he is.
 pub fn Game.walk_to_stairs(edit self) -> Bool {
+  // No blot moves, and he's either on the stairs or else nothing has changed.
+  claim @now.blots == old @now.blots
+  claim result == @is_won()
+  claim if not result or (old self).is_won() { identical(self, old self) }
+
+  // It's one move, to where the best walk would have led, and it's refused only if there's none.
+  claim if not result { is_cut_off(old self) }
+  claim if result and not (old self).is_won() {
+    @past == old @past + [old @now]
+      and any steps: List<Direction> { is_best_walk(old self, steps, @now.apprentice) }
+  }
+
   if @is_won() { return true }
   walk = @best_walk() else return false
   @move_to(Position { ..@now, apprentice: walk.end })

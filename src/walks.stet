@@ -9,27 +9,90 @@ type Ways = Map<Spot, List<Direction>>
 
 // Of the nearest stairs, this leads to the topmost, and then the leftmost.
 fn Game.best_walk(self) -> Walk? {
+  claim if result is some(walk) {
+    is_best_walk(self, walk.steps, walk.end)
+  } else {
+    is_cut_off(self)
+  }
+
   @shortest_walks().min_by(walk => (walk.end.row, walk.end.column))
 }
 
 // Returns a shortest walk to each of the stairs that are the fewest steps away. While the blots
 // stay put, all else follows from where the apprentice stands, so each square is tried once.
 fn Game.shortest_walks(self) -> List<Walk> {
+  claim every walk in result {
+    leads_to(self, walk.steps, walk.end) and @room.tile_at(walk.end) is :stairs
+  }
+
+  claim every steps: List<Direction> {
+    if stairs_after(self, steps) is some(end) {
+      not result.is_empty() and every walk in result {
+        walk.steps.size < steps.size
+          or (walk.steps.size == steps.size and result.any(each => each.end == end))
+      }
+    }
+  }
+
   // The search spreads in rings, each a step farther away than the last.
   var ring: List<Spot> = [@now.apprentice]
   var scout = Game { room: @room, now: @now, past: [] }, ways = Ways()
   ways[@now.apprentice] = []
+  spec var distance = 0
   while not ring.is_empty() {
+    invariant identical(scout.room, @room) and distance >= 0
+    invariant ways.get(@now.apprentice) is some(way) and way.is_empty()
+    invariant every spot in ring { ways.get(spot) is some(way) and way.size == distance }
+    invariant every spot, way in ways { leads_to(self, way, spot) and way.size <= distance }
+    invariant every spot, _ in ways { ring.has(spot) or is_explored(self, spot, ways) }
+
     stairs = ring.filter(spot => @room.tile_at(spot) is :stairs)
     if not stairs.is_empty() {
+      prove every steps: List<Direction> {
+        if stairs_after(self, steps) is some(end) and steps.size <= distance {
+          stairs.has(end) and steps.size == distance
+        }
+      } by {
+        stays_within(self, ways, ring, distance, steps)
+      }
+
       return stairs.map(end => Walk { steps: way_to(end, ways), end })
     }
 
     var next_ring = List<Spot>()
-    for spot in ring {
-      for direction in Direction.all {
+    for done, spot in ring {
+      invariant identical(scout.room, @room)
+      invariant ways.get(@now.apprentice) is some(way) and way.is_empty()
+      invariant every other in ring { ways.get(other) is some(way) and way.size == distance }
+      invariant every other in next_ring {
+        ways.get(other) is some(way) and way.size == distance + 1
+      }
+
+      invariant every other, way in ways { leads_to(self, way, other) and way.size <= distance + 1 }
+      invariant every other, _ in ways {
+        ring[done..].has(other) or next_ring.has(other) or is_explored(self, other, ways)
+      }
+
+      for tried, direction in Direction.all {
+        invariant identical(scout.room, @room)
+        invariant ways.get(@now.apprentice) is some(way) and way.is_empty()
+        invariant every other in ring { ways.get(other) is some(way) and way.size == distance }
+        invariant every other in next_ring {
+          ways.get(other) is some(way) and way.size == distance + 1
+        }
+
+        invariant every other, way in ways {
+          leads_to(self, way, other) and way.size <= distance + 1
+        }
+
+        invariant every other, _ in ways {
+          ring[done..].has(other) or next_ring.has(other) or is_explored(self, other, ways)
+        }
+
+        invariant every earlier in Direction.all[..tried] { is_tried(self, spot, earlier, ways) }
+
         next = next_to(spot, direction)
-        if not ways.has(next) and scout.can_walk_from(spot, direction, @now.blots) {
+        if not ways.has(next) and scout.can_walk_from(spot, direction, self) {
           ways[next] = way_to(spot, ways) + [direction]
           next_ring.push(next)
         }
@@ -37,6 +100,11 @@ fn Game.shortest_walks(self) -> List<Walk> {
     }
 
     ring = next_ring
+    spec distance += 1
+  }
+
+  prove every steps: List<Direction> { stairs_after(self, steps) is none } by {
+    stays_within(self, ways, ring, distance, steps)
   }
 
   []
@@ -46,9 +114,116 @@ fn way_to(spot: Spot, ways: Ways) -> List<Direction> {
   ways.get(spot) else panic("a square is in a ring only once it has a way")
 }
 
-// Tries a step with the apprentice put on a square, and the blots in these places.
-fn Game.can_walk_from(edit self, spot: Spot, direction: Direction, blots: [Blot]) -> Bool {
-  @now = Position { apprentice: spot, blots }
+// Tries a step with the apprentice put on a square, and the blots where they are in `start`.
+fn Game.can_walk_from(edit self, spot: Spot, direction: Direction, start: Game) -> Bool {
+  proved require identical(@room, start.room) and can_stand(start, spot)
+  claim if result {
+    is_clear(start, spot, direction) and can_stand(start, next_to(spot, direction))
+  } else {
+    is_blocked(start, spot, direction)
+  }
+
+  @now = Position { apprentice: spot, blots: start.now.blots }
   @past.clear()
   @step(direction) is :walked
+}
+
+// What the search is meant to find, in terms of the steps that a player takes.
+
+// The stairs that these steps lead to, if none is refused and none rolls a blot.
+spec fn stairs_after(start: Game, steps: [Direction]) -> Spot? {
+  game = try after_steps(start, steps, may_roll: false)
+  if game.is_won() { game.now.apprentice } else { none }
+}
+
+pub spec fn is_cut_off(start: Game) -> Bool {
+  every steps: List<Direction> { stairs_after(start, steps) is none }
+}
+
+// No stairs are fewer steps away, and none that are as few are higher, or as high and farther left.
+pub spec fn is_best_walk(start: Game, steps: [Direction], end: Spot) -> Bool {
+  leads_to(start, steps, end)
+    and start.room.tile_at(end) is :stairs
+    and every others: List<Direction> {
+      if stairs_after(start, others) is some(other) {
+        steps.size < others.size
+          or (steps.size == others.size
+            and (end.row < other.row or (end.row == other.row and end.column <= other.column)))
+      }
+    }
+}
+
+// Each of these steps is a plain one, which pushes nothing, and the last ends on this square.
+spec fn leads_to(start: Game, steps: [Direction], end: Spot) -> Bool {
+  can_stand(start, end) and end_of(start, steps) == end
+}
+
+spec fn end_of(start: Game, steps: [Direction]) -> Spot? {
+  last = steps.last() else return start.now.apprentice
+  spot = try end_of(start, steps[..steps.size - 1])
+  if is_clear(start, spot, last) { next_to(spot, last) } else { none }
+}
+
+spec fn is_clear(start: Game, spot: Spot, direction: Direction) -> Bool {
+  opaque
+
+  every game: Game {
+    if stands_on(game, spot, start) and outcome_of_step(game, direction) is some(outcome) {
+      outcome is :walked
+    }
+  }
+}
+
+// This is ordinary code with an optional result, so that a proof needn't show that it returns.
+fn outcome_of_step(game: Game, direction: Direction) -> Outcome? {
+  var next = copy game
+  next.step(direction)
+}
+
+spec fn can_stand(start: Game, spot: Spot) -> Bool {
+  is_ground(start.room.tile_at(spot)) and every blot in start.now.blots { blot.at != spot }
+}
+
+spec fn stands_on(game: Game, spot: Spot, start: Game) -> Bool {
+  identical(game.room, start.room)
+    and game.now.apprentice == spot
+    and game.now.blots == start.now.blots
+}
+
+// The rest are only steps toward the claims of `shortest_walks`.
+
+spec fn is_explored(start: Game, spot: Spot, ways: Ways) -> Bool {
+  start.room.tile_at(spot) is not :stairs
+    and every direction: Direction { is_tried(start, spot, direction, ways) }
+}
+
+spec fn is_tried(start: Game, spot: Spot, direction: Direction, ways: Ways) -> Bool {
+  is_blocked(start, spot, direction)
+    or (ways.get(spot) is some(here)
+      and ways.get(next_to(spot, direction)) is some(there)
+      and there.size <= here.size + 1)
+}
+
+spec fn is_blocked(start: Game, spot: Spot, direction: Direction) -> Bool {
+  opaque
+
+  every game: Game {
+    if stands_on(game, spot, start) { after_one(game, direction, may_roll: false) is none }
+  }
+}
+
+proof fn stays_within(start: Game, ways: Ways, ring: [Spot], distance: Int, steps: [Direction]) {
+  require ways.get(start.now.apprentice) is some(way) and way.is_empty()
+  require every spot in ring { ways.get(spot) is some(way) and way.size == distance }
+  require every spot, _ in ways { ring.has(spot) or is_explored(start, spot, ways) }
+  claim if (ring.is_empty() or steps.size <= distance)
+      and after_steps(start, steps, may_roll: false) is some(game) {
+    stands_on(game, game.now.apprentice, start)
+      and ways.get(game.now.apprentice) is some(way)
+      and way.size <= steps.size
+  }
+
+  if not steps.is_empty() {
+    stays_within(start, ways, ring, distance, steps[..steps.size - 1])
+  }
 }
