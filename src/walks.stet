@@ -40,10 +40,8 @@ fn Game.shortest_walks(self) -> List<Walk> {
   ways[@now.apprentice] = []
   spec var distance = 0
   while not ring.is_empty() {
-    invariant identical(scout.room, @room) and distance >= 0
-    invariant ways.get(@now.apprentice) is some(way) and way.is_empty()
-    invariant every spot in ring { ways.get(spot) is some(way) and way.size == distance }
-    invariant every spot, way in ways { leads_to(self, way, spot) and way.size <= distance }
+    invariant identical(scout.room, @room) and are_sound(self, ways, distance)
+    invariant is_ring(ring, ways, distance)
     invariant every spot, _ in ways { ring.has(spot) or is_explored(self, spot, ways) }
 
     stairs = ring.filter(spot => @room.tile_at(spot) is :stairs)
@@ -61,30 +59,15 @@ fn Game.shortest_walks(self) -> List<Walk> {
 
     var next_ring = List<Spot>()
     for done, spot in ring {
-      invariant identical(scout.room, @room)
-      invariant ways.get(@now.apprentice) is some(way) and way.is_empty()
-      invariant every other in ring { ways.get(other) is some(way) and way.size == distance }
-      invariant every other in next_ring {
-        ways.get(other) is some(way) and way.size == distance + 1
-      }
-
-      invariant every other, way in ways { leads_to(self, way, other) and way.size <= distance + 1 }
+      invariant identical(scout.room, @room) and are_sound(self, ways, distance + 1)
+      invariant is_ring(ring, ways, distance) and is_ring(next_ring, ways, distance + 1)
       invariant every other, _ in ways {
         ring[done..].has(other) or next_ring.has(other) or is_explored(self, other, ways)
       }
 
       for tried, direction in Direction.all {
-        invariant identical(scout.room, @room)
-        invariant ways.get(@now.apprentice) is some(way) and way.is_empty()
-        invariant every other in ring { ways.get(other) is some(way) and way.size == distance }
-        invariant every other in next_ring {
-          ways.get(other) is some(way) and way.size == distance + 1
-        }
-
-        invariant every other, way in ways {
-          leads_to(self, way, other) and way.size <= distance + 1
-        }
-
+        invariant identical(scout.room, @room) and are_sound(self, ways, distance + 1)
+        invariant is_ring(ring, ways, distance) and is_ring(next_ring, ways, distance + 1)
         invariant every other, _ in ways {
           ring[done..].has(other) or next_ring.has(other) or is_explored(self, other, ways)
         }
@@ -136,12 +119,12 @@ spec fn stairs_after(start: Game, steps: [Direction]) -> Spot? {
   if game.is_won() { game.now.apprentice } else { none }
 }
 
-pub spec fn is_cut_off(start: Game) -> Bool {
+spec fn is_cut_off(start: Game) -> Bool {
   every steps: List<Direction> { stairs_after(start, steps) is none }
 }
 
 // No stairs are fewer steps away, and none that are as few are higher, or as high and farther left.
-pub spec fn is_best_walk(start: Game, steps: [Direction], end: Spot) -> Bool {
+spec fn is_best_walk(start: Game, steps: [Direction], end: Spot) -> Bool {
   leads_to(start, steps, end)
     and start.room.tile_at(end) is :stairs
     and every others: List<Direction> {
@@ -192,6 +175,15 @@ spec fn stands_on(game: Game, spot: Spot, start: Game) -> Bool {
 
 // The rest are only steps toward the claims of `shortest_walks`.
 
+spec fn are_sound(start: Game, ways: Ways, max_steps: Int) -> Bool {
+  is_ring([start.now.apprentice], ways, 0)
+    and every spot, way in ways { leads_to(start, way, spot) and way.size <= max_steps }
+}
+
+spec fn is_ring(spots: [Spot], ways: Ways, distance: Int) -> Bool {
+  every spot in spots { ways.get(spot) is some(way) and way.size == distance }
+}
+
 spec fn is_explored(start: Game, spot: Spot, ways: Ways) -> Bool {
   start.room.tile_at(spot) is not :stairs
     and every direction: Direction { is_tried(start, spot, direction, ways) }
@@ -213,8 +205,7 @@ spec fn is_blocked(start: Game, spot: Spot, direction: Direction) -> Bool {
 }
 
 proof fn stays_within(start: Game, ways: Ways, ring: [Spot], distance: Int, steps: [Direction]) {
-  require ways.get(start.now.apprentice) is some(way) and way.is_empty()
-  require every spot in ring { ways.get(spot) is some(way) and way.size == distance }
+  require is_ring([start.now.apprentice], ways, 0), is_ring(ring, ways, distance)
   require every spot, _ in ways { ring.has(spot) or is_explored(start, spot, ways) }
   claim if (ring.is_empty() or steps.size <= distance)
       and after_steps(start, steps, may_roll: false) is some(game) {
