@@ -206,11 +206,21 @@ test "a draft prints just its ticked rooms, in the castle's order" {
     == "room: The Pantry\nsolution: ljlllllk\nroom: The Porch\nsolution: lllllllllllllll\n"
 }
 
-test "nothing is printed with no tick, or outside a draft, or after a signal" {
+test "a draft prints its keys at a signal, even while it's asking whether to quit" {
   run_as_written()
-  (arguments, keys) =
-    each(("--draft a.txt", "ljqy"), ("a.txt", "ljlllllkqy"), ("--draft a.txt", "ljlllllk"))
-  Stdin.after(1s, keys)
+  Terminal.has_piped_output = each(false, true)
+  signal: unix.SignalKind = each(:term, :hup, :int, :quit)
+  Stdin.after(1s, each("ljg", "ljgq"))
+  Signals.after(2s, signal)
+  _ = run_with("--draft a.txt", unsolved)
+  expect printed_afterward() == "room: The Pantry\nsolution: ljlllllk\n"
+  expect Signals.exit_signal == signal and Stderr.out.is_empty()
+}
+
+test "nothing is printed with no tick, or outside a draft, even at a signal" {
+  run_as_written()
+  (arguments, keys) = each(("--draft a.txt", "lj"), ("a.txt", "ljlllllk"))
+  Stdin.after(1s, keys + each("qy", ""))
   Signals.after(2s, :term)
   _ = run_with(arguments, pantry)
   expect printed_afterward() == ""
