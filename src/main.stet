@@ -42,6 +42,9 @@ fn run_on_screen(edit app: App) -> (ui.Ending, unix.SignalKind?) {
 }
 
 fn play(take castle: Castle) -> u8 {
+  // There's no way out of a draft that skips its keys.
+  claim if castle.origin is :draft { print_solutions called }
+
   is_draft = castle.origin is :draft
   var app = App.new(castle)
 
