@@ -103,5 +103,7 @@ All but rule 7 hold in drafts too.
   undo that puts him back on them counts, and brings back the keys that led there.
 - The keys are printed even if there are more than 2,000, or they move no blot. `--check` would then
   refuse them.
-- Ctrl-C prints them and exits with 130. A signal prints nothing.
+- Ctrl-C prints them and exits with 130. Closing the window, SIGHUP, SIGTERM, SIGINT and SIGQUIT put
+  the screen back, print them, and end the game by that signal. They're printed too if the terminal
+  fails during play.
 - A draft can be played with its standard output sent to a file or a pipe.

@@ -5,8 +5,8 @@ import cli
 import io
 import printf
 import screen_io { ScreenIo }
+import sockets
 import terminal
-import unix
 import extra/term_ui as ui
 import ./app { App }
 import ./castle { Castle, Origin, built_in_file }
@@ -32,13 +32,15 @@ Options is cli.Cli {
 const time_to_stop = 5s
 
 // Takes over the terminal, runs the view until it ends, and then puts the terminal back.
-fn run_on_screen(edit app: App) -> (ui.Ending, unix.SignalKind?) {
-  terminal.full_screen(time_to_stop, screen => with ScreenIo = screen.io() {
+fn run_on_screen(edit app: App) -> ui.Ending {
+  (ending, _) = terminal.full_screen(time_to_stop, screen => with ScreenIo = screen.io() {
     options = ui.Options { uses_mouse: false, uses_alt: false }
     ui.run(edit app, options, (edit draft, edit provider) => with ui.View = edit provider {
       view.show(edit draft)
     })
   })
+
+  ending
 }
 
 fn play(take castle: Castle) -> u8 {
@@ -48,21 +50,29 @@ fn play(take castle: Castle) -> u8 {
   is_draft = castle.origin is :draft
   var app = App.new(castle)
 
+  // Signals are caught until the keys are out, since one may come after the screen is put back.
+  (exit_code, received) = sockets.until_signal([:term, :int, :hup, :quit], time_to_stop, () => {
+    code = play_until_ended(edit app)
+    if is_draft { print_solutions(app) }
+    code
+  })
+
+  // This takes effect once main has returned.
+  if received is some(signal) { Signals.exit_with_signal(signal) }
+  exit_code
+}
+
+// Returns the exit code.
+fn play_until_ended(edit app: App) -> u8 {
   // A draft prints its keys afterward, so its output may be a file or a pipe.
-  (ending, received) = {
-    if is_draft {
+  ending = {
+    if app.castle.origin is :draft {
       terminal.take_over_output(() => run_on_screen(edit app))
     } else {
       run_on_screen(edit app)
     }
   } catch e {
     return io.report(1, "commas: can't use the terminal: {e}")
-  }
-
-  if received is some(signal) {
-    Signals.exit_with_signal(signal)  // This takes effect once main has returned.
-  } else if is_draft {
-    print_solutions(app)
   }
 
   match ending {
