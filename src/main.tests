@@ -225,3 +225,48 @@ test "nothing is printed with no tick, or outside a draft, even at a signal" {
   _ = run_with(arguments, pantry)
   expect printed_afterward() == ""
 }
+
+// It takes all that's drawn on the terminal, and fails once the screen has been put back.
+shared type BrokenStdout { reason: system.FsError, has_screen: Bool = true }
+
+BrokenStdout is Stdout {
+  fn write(edit self, bytes: [u8]) {
+    if bytes.contains(put_screen_back) { @has_screen = false }
+  }
+
+  fn flush(edit self) -> Stdout.flush { :done }
+
+  fn write_unbuffered(edit self, bytes: [u8], _more_ms: Int) -> Stdout.write_unbuffered {
+    if not @has_screen { return :failed(@reason) }
+    @write(bytes)
+    :done
+  }
+}
+
+BrokenStdout is Console {
+  fn print(edit self, _text: Str) {}
+  fn line(edit self, _line: LogLine) {}
+}
+
+test "keys that can't be printed go to standard error, after the reason" {
+  run_as_written()
+  (reason, why): (system.FsError, Str) = each((:full, "the disk is full"), (:closed, "it's closed"))
+  (ending, code) = each(("qy", 1), ("\x03", 130))
+  Stdin.after(1s, "ljg" + ending)
+  with Stdout, Console = BrokenStdout { reason } {
+    expect run_with("--draft a.txt", unsolved) == code
+  }
+
+  expect Stderr.out.utf8_lossy().lines()
+    == ["commas: can't write to standard output: {why}", "room: The Pantry", "solution: ljlllllk"]
+}
+
+test "with no tick, it doesn't matter that nothing can be printed" {
+  run_as_written()
+  Stdin.after(1s, each("q", "ljqy"))
+  with Stdout, Console = BrokenStdout { reason: :full } {
+    expect run_with("--draft a.txt", unsolved) == 0
+  }
+
+  expect Stderr.out.is_empty() and Log.lines.is_empty()
+}
