@@ -1,6 +1,7 @@
 // Plays a draft in the built program, PROGRAM, and ends it in every way, with every kind of output.
 //
-// The keys have to reach the maker each time, just as `q` prints them.
+// The keys have to reach the maker each time: on standard output if that can be written, and on
+// standard error if not.
 import exec
 import io
 import net
@@ -32,17 +33,24 @@ const endings: List<(Ending, exec.StopResult)> = [
   (:signal(:term), :killed(15)),
 ]
 
-type Output = terminal | file | pipe
+type Output = terminal | file | pipe | full_disk | closed_pipe
 
-table stream_for(output: Output) -> exec.Stdio {
-  :terminal => :terminal
-  :file     => :file("keys.txt", :truncate)
-  :pipe     => :pipe
+fn stream_for(output: Output) -> exec.Stdio {
+  match output {
+    :terminal => :terminal
+    :file => :file("keys.txt", :truncate)
+    :pipe | :closed_pipe => :pipe
+    :full_disk => :file("/dev/full", :append)
+  }
 }
 
 data Outcome { status: exec.StopResult, printed: Text, errors: Text }
 
-fn next_from(stream: net.Conn) -> List<u8>? { tasks.limit_waits(10s, () => stream.next()) }
+fn end_of(child: exec.Child, stream: exec.Stream) -> net.ConnId {
+  Exec.stream(child, stream) else panic("it has no {stream}")
+}
+
+fn next_from(stream: net.Conn) -> List<u8>? { tasks.limit_waits(20s, () => stream.next()) }
 
 fn rest_of(stream: net.Conn) -> Text {
   var all = List<u8>()
@@ -50,10 +58,17 @@ fn rest_of(stream: net.Conn) -> Text {
   all.utf8_lossy()
 }
 
-fn run_draft(program: Setting, ending: Ending, output: Output) -> Outcome {
+fn press(terminal: net.Conn, typed: Str, expected: Str) {
+  terminal.add(typed)
+  var drawn = List<u8>()
+  while not drawn.contains(expected) { drawn.extend(next_from(terminal) else panic("it ended")) }
+}
+
+// Starts a draft of the Pantry, and plays it as far as the stairs.
+fn start_solved(program: Setting, take output: exec.Stdio) -> exec.Child {
   options = exec.Start {
     input: :terminal,
-    output: stream_for(output),
+    output,
     error: :pipe,
     rows: 24,
     columns: 80,
@@ -63,13 +78,15 @@ fn run_draft(program: Setting, ending: Ending, output: Output) -> Outcome {
 
   :started(child) =
     exec.start("{program} --draft pantry.txt", options) else panic("it didn't start")
-  terminal = Exec.stream(child, :input) else panic("it has no terminal")
-  for (typed, text) in [("", "Pantry"), ("ljg", "Enter")] {
-    terminal.add(typed)
-    var drawn = List<u8>()
-    while not drawn.contains(text) { drawn.extend(next_from(terminal) else panic("it ended")) }
-  }
+  press(end_of(child, :input), "", "draft")
+  press(end_of(child, :input), "ljg", "Enter")
+  child
+}
 
+fn run_draft(program: Setting, ending: Ending, output: Output) -> Outcome {
+  child = start_solved(program, stream_for(output))
+  if output is :closed_pipe { Net.close(end_of(child, :output)) }
+  terminal = end_of(child, :input)
   match ending {
     :typed(typed) => terminal.add(typed)
     :signal(signal) => _ = Exec.signal(child, signal, false)
@@ -82,14 +99,44 @@ fn run_draft(program: Setting, ending: Ending, output: Output) -> Outcome {
     shown = all.cut_text(put_screen_back).1 else panic("the screen wasn't put back")
   }
 
-  errors = rest_of(Exec.stream(child, :error) else panic("it has no standard error"))
+  errors = rest_of(end_of(child, :error))
   printed = match output {
     :terminal => shown.replace("\r\n", "\n")
     :file => io.read_text("keys.txt")
-    :pipe => rest_of(Exec.stream(child, :output) else panic("it has no pipe"))
+    :pipe => rest_of(end_of(child, :output))
+    :full_disk | :closed_pipe => ""
   }
 
   Outcome { status: exec.wait_for_end(child), printed, errors }
+}
+
+fn is_right(outcome: Outcome, ending: Ending, status: exec.StopResult, output: Output) -> Bool {
+  is_broken =
+    output is :full_disk | :closed_pipe or (output is :terminal and ending is :window_closed)
+  if not is_broken {
+    return outcome == Outcome { status, printed: keys, errors: "" }
+  }
+
+  (reason, rest) = outcome.errors.cut('\n')
+  reason.starts_with("commas: ")
+    and rest == keys
+    and outcome.status == if status is :exited(0) { :exited(1) } else { status }
+}
+
+// The pipe is full, so the game is still waiting to print the keys when the signal comes.
+fn check_slow_reader(program: Setting, reads_in_time: Bool) {
+  :ok(reader, writer) = Exec.pipe() else panic("there's no pipe")
+  tasks.limit_waits(500ms, () => {
+    loop { writer.add(" ".repeat(4096)) }
+  }) catch _ {}
+
+  child = start_solved(program, :conn(writer.id()))
+  Net.close(writer)
+  press(end_of(child, :input), "qy", put_screen_back)
+  _ = Exec.signal(child, :term, false)
+  received = if reads_in_time { rest_of(reader) } else { rest_of(end_of(child, :error)) }
+  if not received.ends_with(keys) { panic("a slow reader lost the keys") }
+  if exec.wait_for_end(child) is not :killed(15) { panic("it didn't end by the signal") }
 }
 
 fn main() -> u8 {
@@ -99,18 +146,13 @@ fn main() -> u8 {
   for (ending, status) in endings {
     for output in Output.all {
       outcome = run_draft(program, ending, output)
-      is_right = if output is :terminal and ending is :window_closed {
-        outcome.status == status
-      } else {
-        outcome == Outcome { status, printed: keys, errors: "" }
-      }
-
-      if not is_right {
+      if not is_right(outcome, ending, status, output) {
         io.print_error("{ending}, with output to a {output}: {outcome}")
         exit_code = 1
       }
     }
   }
 
+  for reads_in_time in [true, false] { check_slow_reader(program, reads_in_time) }
   exit_code
 }
