@@ -18,6 +18,8 @@ None.
 12. No file, whatever its bytes, crashes the game, hangs it or garbles my terminal.
 13. `g` never moves a blot.
 14. `g` either brings me to the stairs or leaves me where I am, never partway.
+15. Whether I quit a draft, press Ctrl-C or close the window, I get the keys of every ticked room, so
+    long as standard output or standard error can still be written.
 
 All but rule 7 hold in drafts too.
 
@@ -59,7 +61,7 @@ All but rule 7 hold in drafts too.
 - On the map, a finished room has `✓`, and one with no tick but a move to take back has `…`.
 - Nothing is saved between runs. Every room can be entered from the map instead.
 - If any room has a `✓` or a `…`, `q` asks "Quit? Nothing is saved. y quits, any other key stays."
-  Otherwise, or on the ending page, it quits at once. Ctrl-C and signals always end the game at once.
+  Otherwise, or on the ending page, it quits at once. Ctrl-C and signals never ask.
 - That question takes the bottom row of the window in place of the keys, on any page and at any
   size, and is cut short if it doesn't fit. `y` or `q` quits with exit code 0. Any other key takes
   it away and does nothing else. Resizing the window leaves it up.
@@ -106,4 +108,9 @@ All but rule 7 hold in drafts too.
 - Ctrl-C prints them and exits with 130. Closing the window, SIGHUP, SIGTERM, SIGINT and SIGQUIT put
   the screen back, print them, and end the game by that signal. They're printed too if the terminal
   fails during play.
+- If standard output can't take all the keys, standard error gets a line that begins `commas: ` and
+  says why, and then all of them. The exit code after `q` is then 1. Ctrl-C and signals end the game
+  as they otherwise would. With no tick, nothing is printed, so nothing fails.
+- A slow reader of the keys is waited for. After a signal it gets 5 to 7 seconds more, and then they go
+  to standard error.
 - A draft can be played with its standard output sent to a file or a pipe.

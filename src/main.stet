@@ -28,8 +28,12 @@ Options is cli.Cli {
   file as "FILE", check as "--check FILE", draft as "--draft FILE"
 }
 
-// How long the program has to finish after a signal such as SIGTERM.
+// How long the program has to leave the screen after a signal such as SIGTERM.
 const time_to_stop = 5s
+
+// After a signal, a slow reader of a draft's keys gets up to 7 s. This leaves time to fall back on
+// standard error.
+const time_to_print = 10s
 
 // Takes over the terminal, runs the view until it ends, and then puts the terminal back.
 fn run_on_screen(edit app: App) -> ui.Ending {
@@ -51,10 +55,10 @@ fn play(take castle: Castle) -> u8 {
   var app = App.new(castle)
 
   // Signals are caught until the keys are out, since one may come after the screen is put back.
-  (exit_code, received) = sockets.until_signal([:term, :int, :hup, :quit], time_to_stop, () => {
+  (exit_code, received) = sockets.until_signal([:term, :int, :hup, :quit], time_to_print, () => {
     code = play_until_ended(edit app)
-    if is_draft { print_solutions(app) }
-    code
+    has_failed = is_draft and not print_solutions(app)
+    if has_failed and code == 0 { 1 } else { code }
   })
 
   // This takes effect once main has returned.
@@ -81,11 +85,24 @@ fn play_until_ended(edit app: App) -> u8 {
   }
 }
 
-fn print_solutions(app: App) {
+// If standard output can't take them all, this prints them on standard error and returns false.
+fn print_solutions(app: App) -> Bool {
+  var lines = List<Text>()
   for number, chamber in app.castle.chambers {
     steps = app.solution_found(number) else continue
-    Console.print("room: {chamber.name}\nsolution: {keys_of(steps)}")
+    lines += ["room: {chamber.name}", "solution: {keys_of(steps)}"]
   }
+
+  if lines.is_empty() { return true }
+  text = lines.join("\n")
+
+  // A signal cancels this task, and a canceled task can write only as cleanup.
+  as_cleanup(() => io.write_stdout(text + "\n")) catch e {
+    io.print_error("commas: can't write to standard output: {e.reason}\n{text}")
+    return false
+  }
+
+  true
 }
 
 // If the file is refused, this says why on standard error and returns none.
