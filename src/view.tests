@@ -947,6 +947,48 @@ test "no notice takes the room's seven rows, however long it is or narrow the wi
   expect lines[23].starts_with("?")
 }
 
+fn lines_of(screen: Str) -> List<Text> { screen.lines().map(line => "{line}") }
+
+const throne_reading: List<Text> = [
+  "obeyed    [DISMISS (RED GUARDS AND",
+  "          HOUNDS)].",
+  "withheld  [OPEN (DOORS) AND LOWER",
+  "          (BRIDGES) IF BELLS RING].",
+  "nonsense  SUMMON HOUNDS UNLESS GUARDS",
+  "          WATCH OPEN GATES  orders run",
+  "          together",
+]
+
+test "in a short window the room gives way, then the keys, and then the end of the reading" {
+  (rows, expected) = each(
+    (11, throne_reading + ["? rules  arrows move  g stairs  u undo …"]),
+    (10, throne_reading),
+    (9, throne_reading[..5] + ["{more}"]),
+  )
+  lines = lines_of(screen_after("m\x1b[F\r", size: (40, rows)))
+  expect lines[0] == "The Throne Room  room 13 of 13" and lines[1].contains("@") and lines[2] == ""
+  expect lines[3..] == expected
+}
+
+const hall_wall = "#".repeat(72) + "\n"
+
+const hall = "room: The Long Hall\n{hall_wall}##@{" ".repeat(65)}>>##\n"
+  + "##{"SHUT__GATES __".repeat(4)}SHUT__GATES ##\n".repeat(10)
+  + hall_wall
+
+// Each of its sentences takes two rows at 80 columns.
+const hall_reading: List<Text> = List.filled_by(20, at => if at % 2 == 0 {
+  "nonsense  {"SHUT GATES ".repeat(5)} orders run"
+} else {
+  "          together"
+})
+
+test "at 19 rows, a tall reading has all but the title, the notice and a row of the room" {
+  var app = app_for(hall, :draft)
+  lines = lines_of(screen_of(edit app, "", (80, 19)))
+  expect lines[1].contains("@") and lines[2] == "" and lines[3..] == hall_reading[..15] + ["{more}"]
+}
+
 const gaps: List<Text> = ["__", "__", "_,", "_.", "  "]
 const squares: List<Text> = ["  ", "  ", "o,", "o.", "~~", ">>", "dr", "gb", "br", "mr", "hb", "er"]
 
