@@ -989,6 +989,92 @@ test "at 19 rows, a tall reading has all but the title, the notice and a row of 
   expect lines[1].contains("@") and lines[2] == "" and lines[3..] == hall_reading[..15] + ["{more}"]
 }
 
+// Returns the rows of the notice and those of the reading, from a window with space to spare.
+fn notice_and_reading(edit app: App, columns: Int) -> (List<Text>, List<Text>) {
+  lines = lines_of(screen_of(edit app, "", (columns, 900)))
+  wall = lines.find_last_where(line => line.contains("▒")) else panic("there's no room")
+
+  // A blank row follows the room, and then the legend if the window is wide enough.
+  notice = wall + if columns < 80 { 2 } else { 3 }
+  reading = notice + max(height_of(app.notice, min(columns, 80)), 1)
+  (lines[notice..reading], lines[reading..899].filter(line => not line.is_empty()))
+}
+
+// Kinds of reading, each with a room that has one.
+type Sample = empty | short | wrapped | tall | tall_and_wrapped
+
+fn Sample.app(self) -> App {
+  match self {
+    :empty => app_for("room: Bare\n########\n##@ >>##\n########\n", :draft)
+    :short => app_for(pantry)
+    :wrapped => {
+      var app = App.new(built_in)
+      app.enter(12)
+      app
+    }
+    :tall => app_for(tall_pantry.replace("Cut off the NEVER.", tale(300)))
+    :tall_and_wrapped => app_for(hall, :draft)
+  }
+}
+
+test "at every size of short window, things give way in order, and nothing else is cut" {
+  set_time_limit(120s)
+  var app = each(Sample.all).app()
+  _ = screen_of(edit app, each("", "g"))
+  columns = each(2, 7, 19, 20, 23, 40, 79, 80, 121)
+  (notice, reading) = notice_and_reading(edit app, columns)
+  whole = lines_of(screen_of(edit app, "", (columns, 900)))
+  indent = " ".repeat(max(columns - 80, 0) / 2)
+  for rows in 2..20 {
+    var lines = lines_of(screen_of(edit app, "", (columns, rows)))
+    lines.grow_to(rows, "")
+    left = rows - 2 - notice.size
+    expect lines[0] == whole[0]
+    if left > reading.size {
+      // The room has the spare rows, as far as a blank one above it and another below.
+      end = 1 + min(left - reading.size, app.game().room.tiles.size + 2)
+      expect lines[1..end].any(line => line.contains("@")) and lines[rows - 1] == whole[899]
+      expect lines[end..].starts_with(notice + reading)
+      continue
+    }
+
+    expect lines[1].contains("@")
+    if left == reading.size {
+      expect lines[2..] == notice + reading
+    } else if left > 0 {
+      expect lines[2..] == notice + reading[..left - 1] + [indent + tui.truncate(more, columns)]
+    } else if left == 0 {
+      expect lines[2..] == notice
+    } else if rows > 2 {
+      expect lines[2..rows - 1] == notice[..rows - 3] and lines[rows - 1].ends_with("…")
+    }
+  }
+}
+
+type Columns = Int where more.size <= it <= 130
+
+test "at any height, the reading is shown from its top, and says where any rest of it is" (
+  sample: Sample,
+  columns: Columns,
+  keys: [u8; 3],
+) {
+  set_time_limit(120s)
+  var app = sample.app()
+  _ = screen_of(edit app, keys.map(key => ["i", "g", "l", "j"][key % 4]).join(""))
+  (_, reading) = notice_and_reading(edit app, columns)
+  labels = ["obeyed    ", "withheld  ", "nonsense  "]
+  for rows in 0..=30 {
+    lines = lines_of(screen_of(edit app, "", (columns, rows)))
+    top = lines.find_where(line => labels.any(label => line.contains(label))) else continue
+    end = lines.find_where(line => line.trim() == more)
+    if end is some(pointer) {
+      expect pointer - top < reading.size and reading.starts_with(lines[top..pointer])
+    } else {
+      expect lines[top..].starts_with(reading)
+    }
+  }
+}
+
 const gaps: List<Text> = ["__", "__", "_,", "_.", "  "]
 const squares: List<Text> = ["  ", "  ", "o,", "o.", "~~", ">>", "dr", "gb", "br", "mr", "hb", "er"]
 
