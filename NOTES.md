@@ -20,6 +20,8 @@ None.
 14. `g` either brings me to the stairs or leaves me where I am, never partway.
 15. Whether I quit a draft, press Ctrl-C or close the window, I get the keys of every ticked room, so
     long as standard output or standard error can still be written.
+16. Under the room, I never see a later part of the reading while an earlier part is left out. If I
+    see only some of it, I'm told where the rest is.
 
 All but rule 7 hold in drafts too.
 
@@ -75,9 +77,13 @@ All but rule 7 hold in drafts too.
 - In a window of 24 rows or more, the room keeps seven rows, or all of its own if it has fewer. The
   title, the notice and the keys keep theirs. A reading that doesn't fit in the rest is shown from
   the top, even if that ends partway through a clause, and its last row says "More on the rules
-  page." In a shorter window, the room gives up all but one row first.
+  page."
+- In a shorter window, the room gives up all but one row, then the keys give up theirs, and then the
+  reading is cut from the bottom in the same way. The title and the notice keep their rows. If they
+  and the room's one row fill the window, the reading is on the rules page alone.
 - In a window of a few columns, a notice can wrap so far that it leaves the reading no row. It's then
-  cut short sooner than take one of the room's seven.
+  cut short sooner than take one of the room's seven, or its one row in a shorter window. Below 23
+  columns, "More on the rules page." is cut short too.
 - A story, or a hint or notice of more than 80 columns, is cut short with `…` sooner than take a row
   from the room or its reading. Spare rows go to the hint, then the legend, then the story. The
   rules page has the story and the hint whole. A long name is cut short in the title and on the map.

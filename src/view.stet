@@ -175,15 +175,23 @@ fn draw_floor(
     ui.styled_text(board.legend(game), wraps: false, align: :center)
   }
 
-  below_room = rows - 2 - min(game.room.tiles.size, kept_room_rows)
-  if rows < min_height_for_kept_rows or notice_height + reading_height <= below_room {
-    draw_notice(told)
-    for row in reading { row.draw(columns) }
-  } else {
+  // What follows has to fit, or the widgets would take rows from every clause of the reading.
+  is_short = rows < min_height_for_kept_rows
+  kept = if is_short { 1 } else { min(game.room.tiles.size, kept_room_rows) }
+  has_keys = not is_short or 1 + kept + notice_height + reading_height < rows
+  below_room = rows - 1 - kept - if has_keys { 1 } else { 0 }
+  if below_room > 0 {
     draw_notice(if notice_height > below_room { excerpt(told, width, below_room) } else { told })
-    if notice_height < below_room { draw_top(reading, width, below_room - notice_height) }
   }
 
+  for_reading = below_room - notice_height
+  if reading_height <= for_reading {
+    for row in reading { row.draw(columns) }
+  } else if for_reading > 0 {
+    draw_top(reading, width, for_reading)
+  }
+
+  if not has_keys { return }
   ui.spacer()
   key_line([
     ("?", "rules"),

@@ -278,7 +278,8 @@ test "a hint that's cut short on the floor is whole on its own room's rules page
   var app = App.new(built_in)
   _ = screen_of(edit app, go_to(12), size)
   expect end_of_handbook(edit app, size).ends_with(squeezed("will have to work twice."))
-  expect not squeezed(screen_of(edit app, "i", size)).contains(squeezed(hint))
+  expect squeezed(screen_of(edit app, "i", size)).contains(squeezed(hint))
+  expect not squeezed(screen_of(edit app, "", (30, 4))).contains(squeezed(hint))
   _ = screen_of(edit app, "r" + go_to(0) + go_to(12), size)
   expect end_of_handbook(edit app, size).ends_with(squeezed("twice. Hint {hint}"))
   _ = screen_of(edit app, go_to(0), size)
