@@ -971,6 +971,12 @@ test "in a short window the room gives way, then the keys, and then the end of t
   expect lines[3..] == expected
 }
 
+test "the question before quitting doesn't hide where the rest of the reading is" {
+  rows = each(9, 10)
+  lines = lines_of(screen_after("lm\x1b[F\rq", size: (40, rows)))
+  expect lines[3..] == throne_reading[..rows - 5] + ["{more}", tui.truncate(question, 40)]
+}
+
 const hall_wall = "#".repeat(72) + "\n"
 
 const hall = "room: The Long Hall\n{hall_wall}##@{" ".repeat(65)}>>##\n"
