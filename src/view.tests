@@ -1064,11 +1064,13 @@ test "at any height, the reading is shown from its top, and says where any rest 
   sample: Sample,
   columns: Columns,
   keys: [u8; 3],
+  is_quitting: Bool,
 ) {
   set_time_limit(120s)
   var app = sample.app()
   _ = screen_of(edit app, keys.map(key => ["i", "g", "l", "j"][key % 4]).join(""))
   (_, reading) = notice_and_reading(edit app, columns)
+  if is_quitting { _ = app.request_quit() }
   labels = ["obeyed    ", "withheld  ", "nonsense  "]
   for rows in 0..=30 {
     lines = lines_of(screen_of(edit app, "", (columns, rows)))
