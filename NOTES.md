@@ -67,8 +67,9 @@ All but rule 7 hold in drafts too.
 - That question takes the bottom row of the window in place of the keys, on any page and at any
   size, and is cut short if it doesn't fit. `y` or `q` quits with exit code 0. Any other key takes
   it away and does nothing else. Resizing the window leaves it up.
-- In a window that's too short for the keys, the question covers whatever has the bottom row until
-  it's answered. Ctrl-Z is an answer like any other key, and a paste is none.
+- In a window that's too short for the keys, the question takes a row from the reading until it's
+  answered, and on other pages covers the bottom row. Ctrl-Z is an answer like any other key, and a
+  paste is none.
 - Once `i` has been pressed in a room, its hint is also on its rules page, after the story, labeled
   "Hint". It stays through undo, restart and leaving the room. Until then it's shown nowhere. In a
   room with no hint, `i` says "This room has no hint.", and the rules page gains nothing.

@@ -117,7 +117,15 @@ fn quit_question(edit app: App, columns: Size, indent: Size) {
 }
 
 fn floor_page(edit app: App, columns: Size, rows: Int) {
-  draw_floor(app.castle.value, app.number, app.game(), app.notice, columns, rows)
+  draw_floor(
+    app.castle.value,
+    app.number,
+    app.game(),
+    app.notice,
+    app.is_asking_to_quit,
+    columns,
+    rows,
+  )
 
   for direction in Direction.all {
     for key in keys_for(direction) {
@@ -144,6 +152,7 @@ fn draw_floor(
   number: RoomNumber,
   game: Game,
   notice: Str,
+  is_asking_to_quit: Bool,
   columns: Size,
   rows: Int,
 ) {
@@ -178,7 +187,9 @@ fn draw_floor(
   // What follows has to fit, or the widgets would take rows from every clause of the reading.
   is_short = rows < min_height_for_kept_rows
   kept = if is_short { 1 } else { min(game.room.tiles.size, kept_room_rows) }
-  has_keys = not is_short or 1 + kept + notice_height + reading_height < rows
+
+  // The question is drawn over the keys, so they keep their row for it.
+  has_keys = not is_short or is_asking_to_quit or 1 + kept + notice_height + reading_height < rows
   below_room = rows - 1 - kept - if has_keys { 1 } else { 0 }
   if below_room > 0 {
     draw_notice(if notice_height > below_room { excerpt(told, width, below_room) } else { told })

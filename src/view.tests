@@ -249,7 +249,14 @@ test "the question stays through a resize, and takes just the bottom row at any 
   shown = if columns < question.size { question[..columns - 1] + "…" } else { "{question}" }
   expect lines.size == rows and lines[rows - 1] == " ".repeat(max(columns - 80, 0) / 2) + shown
 
-  page = screen_after(keys, size: (columns, rows)).lines().map(line => "{line}")
+  // With no row of keys for the question to cover, the floor page makes do with a row less.
+  var page_rows = rows
+  if app.page is :floor and 2 < rows < 20 {
+    (notice, reading) = notice_and_reading(edit app, columns)
+    if rows <= 2 + notice.size + reading.size { page_rows -= 1 }
+  }
+
+  page = lines_of(screen_after(keys, size: (columns, page_rows)))
   expect every row in 0..rows - 1 { lines[row] == (page.get(row) else "") }
 }
 
@@ -438,7 +445,7 @@ fn floor_screen(number: RoomNumber, game: Game, rows: Size) -> Text {
   var session = ui.Session.new((80, rows))
   session
     .render((edit provider) => with ui.View = edit provider {
-      draw_floor(built_in, number, game, "", columns: 80, rows: rows)
+      draw_floor(built_in, number, game, "", is_asking_to_quit: false, columns: 80, rows: rows)
     })
     .text()
 }
