@@ -894,13 +894,14 @@ const tall_pantry = pantry_with("##SHUT__GATES ##############\n".repeat(19))
 
 test "a tall reading leaves the room seven rows, and says where the rest is" {
   var app = app_for(tall_pantry)
-  screen = screen_of(edit app, "")
+  (rows, shown) = each((24, 13), (23, 12), (20, 9))
+  screen = screen_of(edit app, "", (80, rows))
   lines = screen.lines()
-  expect lines.size == 24 and lines[0] == "The Pantry  room 1 of 1"
+  expect lines.size == rows and lines[0] == "The Pantry  room 1 of 1"
   expect wall_rows(lines[1..8].join("\n")) == 7 and screen.contains("@") and lines[8] == ""
   expect lines[9] == "withheld  [OPEN (DOORS) NEVER]."
-  expect lines[10..22].all(line => line == "obeyed    [SHUT (GATES)].")
-  expect lines[22] == more and lines[23].ends_with("q quit")
+  expect lines[10..9 + shown].all(line => line == "obeyed    [SHUT (GATES)].")
+  expect lines[9 + shown] == more and lines[rows - 1].ends_with("q quit")
   expect shows_reading(screen_of(edit app, "?"), app.game())
 }
 
@@ -913,8 +914,8 @@ test "a reading that just fits beside seven rows is whole" {
 }
 
 test "in a shorter window, the reading still comes first" {
-  var app = app_for(pantry_with("##SHUT__GATES ##############\n".repeat(18)))
-  screen = screen_of(edit app, "", (80, 23))
+  var app = app_for(pantry_with("##SHUT__GATES ##############\n".repeat(14)))
+  screen = screen_of(edit app, "", (80, 19))
   expect wall_rows(screen) == 1 and shows_reading(screen, app.game()) and not screen.contains(more)
 }
 
@@ -996,6 +997,13 @@ const hall_reading: List<Text> = List.filled_by(20, at => if at % 2 == 0 {
 } else {
   "          together"
 })
+
+test "at 23 rows, a tall reading that wraps leaves the room seven rows, and the keys theirs" {
+  var app = app_for(hall, :draft)
+  lines = lines_of(screen_of(edit app, "", (80, 23)))
+  expect wall_rows(lines[1..8].join("\n")) == 7 and lines[2].contains("@") and lines[8] == ""
+  expect lines[9..22] == hall_reading[..12] + ["{more}"] and lines[22].ends_with("q quit")
+}
 
 test "at 19 rows, a tall reading has all but the title, the notice and a row of the room" {
   var app = app_for(hall, :draft)
