@@ -377,7 +377,7 @@ fn height_of(text: Str, columns: Int) -> Int { tui.wrap([Run { text }], columns)
 // some height. The title and the keys take one each.
 fn rows_needed(app: App, columns: Int, rows: Int) -> Int {
   width = min(columns, 80)
-  for_room = if rows < 24 { 1 } else { min(app.game().room.tiles.size, 7) }
+  for_room = if rows < 20 { 1 } else { min(app.game().room.tiles.size, 7) }
   2
     + for_room
     + max(height_of(app.notice, width), 1)
@@ -928,7 +928,7 @@ test "at any width, a tall reading is its own top rows, below the room and the w
   var app = app_for("room: A\nhint: {tale(300)}\n{plan}", :draft)
   _ = screen_of(edit app, each("", "g"))
   columns = each(6..80)
-  rows = each(24, 25)
+  rows = each(20..=25)
   kept = min(app.game().room.tiles.size, 7)
   lines = screen_of(edit app, "", (columns, rows)).lines().map(line => "{line}")
   whole = screen_of(edit app, "", (columns, 900)).lines().map(line => "{line}")
@@ -950,10 +950,11 @@ test "at any width, a tall reading is its own top rows, below the room and the w
 test "no notice takes the room's seven rows, however long it is or narrow the window" {
   var app = app_for(tall_pantry.replace("Cut off the NEVER.", tale(each(20, 80, 3_000))))
   columns = each(2..12)
-  screen = screen_of(edit app, "i", (columns, 24))
+  rows = each(20..=24)
+  screen = screen_of(edit app, "i", (columns, rows))
   lines = screen.lines()
-  expect lines.size == 24 and lines[2].contains("@") and lines[8].trim().starts_with("w")
-  expect lines[23].starts_with("?")
+  expect lines.size == rows and lines[2].contains("@") and lines[8].trim().starts_with("w")
+  expect lines[rows - 1].starts_with("?")
 }
 
 fn lines_of(screen: Str) -> List<Text> { screen.lines().map(line => "{line}") }
