@@ -75,7 +75,7 @@ All but rule 7 hold in drafts too.
   room with no hint, `i` says "This room has no hint.", and the rules page gains nothing.
 - In a small window the story and the legend go first, and then the room scrolls. If even the
   reading doesn't fit, the rules page scrolls through all of it, in as little as 2 columns by 3 rows.
-- In a window of 24 rows or more, the room keeps seven rows, or all of its own if it has fewer. The
+- In a window of 20 rows or more, the room keeps seven rows, or all of its own if it has fewer. The
   title, the notice and the keys keep theirs. A reading that doesn't fit in the rest is shown from
   the top, even if that ends partway through a clause, and its last row says "More on the rules
   page."

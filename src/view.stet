@@ -17,7 +17,7 @@ const margin_width = 10
 const full_height = 23
 
 // In a window of at least this height, the room keeps a few rows however tall its reading is.
-const min_height_for_kept_rows = 24
+const min_height_for_kept_rows = 20
 const kept_room_rows = 7
 
 // In a narrower window than this, a margin would leave the text beside it little space or none.
