@@ -131,6 +131,15 @@ test "each faulty room gets one line, in order" {
   ]
 }
 
+test "two castles with byte-order marks can be joined" {
+  marked = "\u{feff}" + pantry.replace("hint:", "story: A tale.\nhint:")
+  expect refusal("--check a.txt", marked + marked.replace("__NEVER", "__NEVAR"))
+    == [`a.txt:17: unknown word "NEVAR"`]
+  expect run_with("--check a.txt", marked + marked) == 0 and Stdout.out == "Sound: 2 rooms.\n".bytes
+  expect Castle.from_file(marked + marked, :file).chambers.map(chamber => chamber.name)
+    == ["The Pantry", "The Pantry"]
+}
+
 const ways_to_load: List<Text> = ["", "--check", "--draft"]
 
 test "a file that isn't well formed is refused, even as a draft" {
