@@ -92,6 +92,32 @@ test "a fault is told in plain words, with its line" {
   expect faults_in(pantry_with(number, text), is_draft: each(false, true)) == [fault]
 }
 
+type Mistake = Int where 0 <= it < mistakes.size
+
+test "a byte-order mark at the start of any lines changes no room, fault or line number" (
+  is_marked: [Bool; 24],
+  mistake: Mistake?,
+) {
+  second = if mistake is some(at) { pantry_with(mistakes[at].0, mistakes[at].1) } else { pantry }
+  plain = pantry + "\n  \r\n" + second
+  var lines = plain.split('\n').map(line => "{line}")
+  for at, edit line in lines {
+    if is_marked[at] { line.insert(0, "\u{feff}") }
+  }
+
+  marked = lines.join("\n")
+  expect faults_in(marked) == faults_in(plain)
+  if mistake is none {
+    expect read_chambers(marked, false) == read_chambers(plain, false)
+  }
+}
+
+test "only one byte-order mark is ignored, and only at the start of a line" {
+  start = each("\u{feff}\u{feff}", " \u{feff}")
+  expect faults_in(start + "\n" + pantry) == [`1: a castle begins with "room: NAME"`]
+  expect faults_in(pantry_with(2, start + "hint: a")) == ["2: {unexpected}"]
+}
+
 test "each faulty room gets its first fault, and no other" {
   twice_wrong = pantry.replace("o.", "xx").replace("DOORS", "DO\x1bRS")
   expect faults_in("stray\n" + twice_wrong + "room: Bare\n" + pantry + pantry + "stray") == [

@@ -164,7 +164,8 @@ test "a file that's missing or has no rooms gets one line, without a line number
 }
 
 test "a file has at most 1,000,000 bytes" {
-  largest = pantry.pad_end(1_000_000)
+  text = each("{pantry}", "\u{feff}{pantry}".repeat(2))
+  largest = text + " ".repeat(1_000_000 - text.size)
   expect refusal("{each(ways_to_load)} a.txt", largest + " ")
     == ["a.txt: it has more than 1,000,000 bytes"]
   expect run_with("--check a.txt", largest) == 0
