@@ -58,7 +58,9 @@ fn sections_of(contents: [u8]) -> (Line?, List<List<Line>>) {
   }
 
   var stray: Line? = none, sections = List<List<Line>>()
-  for at, written in text.lines() {
+  for at, marked in text.lines() {
+    // Files that were joined may each have a byte-order mark. `lines` has dropped the first line's.
+    written = if at == 0 { marked } else { marked.trim_prefix("\u{feff}") }
     if written.bytes.all(byte => byte == ' ') { continue }
     line = Line { number: at + 1, text: written }
     if line.label() == :room { sections.push([]) }
