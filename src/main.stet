@@ -49,7 +49,9 @@ fn run_on_screen(edit app: App) -> ui.Ending {
 
 fn play(take castle: Castle) -> u8 {
   // There's no way out of a draft that skips its keys.
-  claim if castle.origin is :draft { print_solutions called }
+  claim if castle.origin is :draft {
+    print_solutions called and after play_until_ended returned _ { print_solutions called }
+  }
 
   is_draft = castle.origin is :draft
   var app = App.new(castle)
