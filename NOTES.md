@@ -1,7 +1,11 @@
 # Notes
 
 ## Open questions about the spec
-None.
+- Below 23 columns, "More on the rules page." is cut short, as far as `More …` at 6, so it barely
+  meets rule 16. Should it wrap there, at the cost of more rows of the reading? For now it has one row.
+- If a signal finds the terminal open but taking no output, as when it's frozen, the screen can't be
+  put back. The keys come after that, so the game ends in some 6 seconds without them. Is that good
+  enough? A terminal that's closed is no trouble.
 
 ## Rules that must always hold
 1. The same marks in the same gaps always mean one thing, or else are marked as nonsense.
@@ -83,8 +87,7 @@ All but rule 7 hold in drafts too.
   reading is cut from the bottom in the same way. The title and the notice keep their rows. If they
   and the room's one row fill the window, the reading is on the rules page alone.
 - In a window of a few columns, a notice can wrap so far that it leaves the reading no row. It's then
-  cut short sooner than take one of the room's seven, or its one row in a shorter window. Below 23
-  columns, "More on the rules page." is cut short too.
+  cut short sooner than take one of the room's seven, or its one row in a shorter window.
 - A story, or a hint or notice of more than 80 columns, is cut short with `…` sooner than take a row
   from the room or its reading. Spare rows go to the hint, then the legend, then the story. The
   rules page has the story and the hint whole. A long name is cut short in the title and on the map.
@@ -118,6 +121,6 @@ All but rule 7 hold in drafts too.
 - If standard output can't take all the keys, standard error gets a line that begins `commas: ` and
   says why, and then all of them. The exit code after `q` is then 1. Ctrl-C and signals end the game
   as they otherwise would. With no tick, nothing is printed, so nothing fails.
-- A slow reader of the keys is waited for. After a signal it gets 5 to 7 seconds more, and then they go
-  to standard error.
+- A slow reader of the keys is waited for. After a signal it gets 5 to 7 seconds more, and then they
+  go to standard error.
 - A draft can be played with its standard output sent to a file or a pipe.
