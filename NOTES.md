@@ -1,12 +1,5 @@
 # Notes
 
-## Open questions about the spec
-- Below 23 columns, "More on the rules page." is cut short, as far as `More …` at 6, so it barely
-  meets rule 16. Should it wrap there, at the cost of more rows of the reading? For now it has one row.
-- If a signal finds the terminal open but taking no output, as when it's frozen, the screen can't be
-  put back. The keys come after that, so the game ends in some 6 seconds without them. Is that good
-  enough? A terminal that's closed is no trouble.
-
 ## Rules that must always hold
 1. The same marks in the same gaps always mean one thing, or else are marked as nonsense.
 2. Nonsense makes the servants do nothing.
@@ -30,67 +23,48 @@
 All but rule 7 hold in drafts too.
 
 ## Other rules
-- A blot's shape fixes its mark. One with a tail is always a comma, and a round one is always a
-  period. Rolled out of its gap, it's a blot again.
-- An order holds only while it's written.
-- Nonsense spoils one sentence. Periods cut a line into sentences, and each has its own reading or
-  is nonsense.
-- With no order about it, a door, gate, bridge, guard or hound bars the way.
-- The servants read from the top, and a later order overrules an earlier one.
-- RAISE opens a gate and LOWER shuts it. With a bridge it's the other way round.
-- A verb does nothing to a noun that it doesn't suit, and the rest of its command still counts. The
-  rules page says which verb does what to which noun, and what "withheld" means.
+
+### Orders
+- An order holds only while it's written. Rolled out of its gap, a mark is a blot again.
 - A comma before AND stops a color, and stops a condition too if a new command follows. One between
   a condition and its commands changes nothing. Any other comma makes its sentence nonsense.
-- A clause has one condition at most, and a group of nouns one color, which comes first.
+- A clause has one condition at most, and a group of nouns one color.
 - A condition sees the room as the clauses above it have left it. One bell or guard is enough.
-- A bell rings while the apprentice or a blot stands on it.
 - Nothing closes or comes back while the apprentice or a blot is in its place. A guard who's kept
   from his post that way doesn't watch, though the others still do.
-- The apprentice may follow a blot into a door that only the blot holds open. The Postern and the
-  Buttery are built on it.
+
+### Play
 - A step's notice tells of what really changed, so a door that's held open is said to shut only once
   it's left empty. "Blue gates shut" means that at least one did.
-- Words are solid. Blots are pushed one at a time, never pulled, and won't go onto the stairs.
-- `g` goes wherever steps that push no blot could, so it may cross a bell or a guard's post to open
-  a door on the way. Of several stairs, it takes those that are the fewest steps away, then the
-  topmost, then the leftmost. The whole walk is one move.
-- With no such way, `g` says "There's no clear way to the stairs.", and is no move. On the stairs it
-  does nothing, and even the notice stays.
-- A restart can be undone. Undo and restart act only on the room that the apprentice is in.
-- Each room keeps its own position and moves. Coming back to it, by the map or by the stairs, puts
-  the apprentice where he left off.
+- `g` may cross a bell or a guard's post to open a door on the way. If it finds no way, it says
+  "There's no clear way to the stairs." On the stairs it does nothing, and even the notice stays.
 - Coming back to a room that was left from its stairs is a restart: the tick stays, and one undo
-  puts him back on the stairs. So is choosing the room that he's in, while he's on its stairs.
-  Leaving the map by Esc changes nothing.
+  puts the apprentice back on them. So is choosing the room that he's in, while he's on its stairs.
+  Leaving the map by Esc shows that room as it is, even if the map was opened from the ending.
 - The stairs lead to the next room that's unfinished, or to the ending once there's none.
-- On the map, a finished room has `✓`, and one with no tick but a move to take back has `…`.
-- Nothing is saved between runs. Every room can be entered from the map instead.
-- If any room has a `✓` or a `…`, `q` asks "Quit? Nothing is saved. y quits, any other key stays."
-  Otherwise, or on the ending page, it quits at once. Ctrl-C and signals never ask.
-- That question takes the bottom row of the window in place of the keys, on any page and at any
-  size, and is cut short if it doesn't fit. `y` or `q` quits with exit code 0. Any other key takes
-  it away and does nothing else. Resizing the window leaves it up.
-- In a window that's too short for the keys, the question takes a row from the reading until it's
-  answered, and on other pages covers the bottom row. Ctrl-Z is an answer like any other key, and a
-  paste is none.
-- Once `i` has been pressed in a room, its hint is also on its rules page, after the story, labeled
-  "Hint". It stays through undo, restart and leaving the room. Until then it's shown nowhere. In a
-  room with no hint, `i` says "This room has no hint.", and the rules page gains nothing.
-- In a small window the story and the legend go first, and then the room scrolls. If even the
-  reading doesn't fit, the rules page scrolls through all of it, in as little as 2 columns by 3 rows.
-- In a window of 20 rows or more, the room keeps seven rows, or all of its own if it has fewer. The
-  title, the notice and the keys keep theirs. A reading that doesn't fit in the rest is shown from
-  the top, even if that ends partway through a clause, and its last row says "More on the rules
-  page."
-- In a shorter window, the room gives up all but one row, then the keys give up theirs, and then the
-  reading is cut from the bottom in the same way. The title and the notice keep their rows. If they
-  and the room's one row fill the window, the reading is on the rules page alone.
-- In a window of a few columns, a notice can wrap so far that it leaves the reading no row. It's then
-  cut short sooner than take one of the room's seven, or its one row in a shorter window.
-- A story, or a hint or notice of more than 80 columns, is cut short with `…` sooner than take a row
-  from the room or its reading. Spare rows go to the hint, then the legend, then the story. The
-  rules page has the story and the hint whole. A long name is cut short in the title and on the map.
+- The question before quitting is "Quit? Nothing is saved. y quits, any other key stays." It takes
+  the bottom row in place of the keys, on any page and at any size, and is cut short if it doesn't
+  fit. `y` or `q` quits with exit code 0. Any other key, even Ctrl-Z, takes it away and does nothing
+  else. Resizing the window leaves it up. Ctrl-C and signals never ask.
+- A paste is neither a move nor an answer to that question.
+- A hint is shown nowhere until `i` is pressed in its room. On the rules page it follows the story,
+  labeled "Hint". In a room with no hint, `i` says "This room has no hint.", and that page gains
+  nothing.
+
+### The window
+- When the window is too small for everything, things give way in this order:
+  1. The story is cut short with `…` and goes, and then the legend goes. Neither is shown below 80
+     columns or 23 rows.
+  2. A hint or other notice of more than 80 columns is cut short, as far as one row.
+  3. The room scrolls. From 20 rows up it keeps seven rows, or all of its own if it has fewer. Below
+     20 rows it keeps one.
+  4. Below 20 rows the keys go, though the question before quitting still takes their row.
+  5. The reading is cut from the bottom, even partway through a clause, and its last row says "More
+     on the rules page." That keeps to one row, so it's cut short below 23 columns.
+  6. Once the reading has no row left, any notice is cut short.
+- The rules page scrolls through the whole reading, story and hint, in as little as 2 columns by 3
+  rows.
+- A name of more than 58 columns is cut short in the title and on the map.
 - Below 20 columns, the labels of the reading and of the rules have no margin of their own.
 
 ### Castle files
@@ -101,26 +75,21 @@ All but rule 7 hold in drafts too.
   row, and one with two apprentices on the second's row.
 - The first stray line before the first room gets a line of its own, as a faulty room does.
 - A file that isn't UTF-8, or has more than 99 rooms, gets one line beginning `FILE: `.
-- Tabs, line and paragraph separators, and marks that turn the direction of text count as control
+- Line and paragraph separators, and marks that turn the direction of text, count as control
   characters.
 - A label's colon is followed by a space. A room needs a name, though two may have the same one. An
   empty story or hint is none.
 
 ### Drafts
 - Any text will do as a draft's solution, but a second `solution:` line is still a fault.
-- Everything stands as at the start after a restart, or when the apprentice and the blots are back
-  in their places, even if two blots of one kind have changed places.
-- A walk by `g` counts as the steps of a shortest way to those stairs, so the keys are all `hjkl`.
-- A ticked room's keys stay through undo and restart, until the apprentice is next on its stairs. An
-  undo that puts him back on them counts, and brings back the keys that led there.
-- The keys are printed even if there are more than 2,000, or they move no blot. `--check` would then
-  refuse them.
-- Ctrl-C prints them and exits with 130. Closing the window, SIGHUP, SIGTERM, SIGINT and SIGQUIT put
-  the screen back, print them, and end the game by that signal. They're printed too if the terminal
-  fails during play.
-- If standard output can't take all the keys, standard error gets a line that begins `commas: ` and
-  says why, and then all of them. The exit code after `q` is then 1. Ctrl-C and signals end the game
-  as they otherwise would. With no tick, nothing is printed, so nothing fails.
-- A slow reader of the keys is waited for. After a signal it gets 5 to 7 seconds more, and then they
-  go to standard error.
-- A draft can be played with its standard output sent to a file or a pipe.
+- A ticked room's keys are the steps by which the apprentice last came to be on its stairs, even if
+  an undo put him there. They count from when he and the blots last stood as at the start, where two
+  blots of one kind may have changed places. `g` counts as the steps of a shortest way. The keys are
+  printed even if there are more than 2,000 or they move no blot, though `--check` then refuses them.
+- The keys are printed once the screen is put back, and also if the terminal fails during play.
+  Ctrl-C then exits with 130. Closing the window, SIGHUP, SIGTERM, SIGINT and SIGQUIT end the game by
+  that signal.
+- A draft's standard output may be a file or a pipe. A slow reader is waited for, though after a
+  signal for only 5 to 7 seconds. If it can't take all the keys, standard error gets a line that
+  begins `commas: `, and then all of them. That changes the exit code only after `q`. With no tick,
+  nothing is printed, so nothing fails.
