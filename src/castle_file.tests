@@ -1,4 +1,4 @@
-import ./helpers { pantry, porch, steps_for }
+import ./helpers { pantry, pantry_with_story, porch, steps_for }
 import ./words { vocabulary }
 
 // Returns each fault of a file with its line, or none if it's accepted.
@@ -214,5 +214,6 @@ test "README.md has a room that works as shown, and every word" {
   text = readme.utf8_lossy()
   example = text.split_text("```").get(1) else panic("it has no example")
   expect read_chambers(example, is_draft: false).size == 1
+  expect example.trim() == pantry_with_story.trim()
   expect vocabulary.all(word => text.contains("`{word.spelling()}`"))
 }

@@ -145,6 +145,11 @@ pub const pantry = """
 
   """
 
+pub const pantry_story = "The cook has thought better of her order."
+
+// The Pantry as README.md has it.
+pub const pantry_with_story = pantry.replace("hint:", "story: {pantry_story}\nhint:")
+
 // Its solution works, but so does walking straight to the stairs.
 pub const porch = """
   room: The Porch

@@ -3,7 +3,7 @@ import sockets { FakeSignals }
 import system { FakeDisk, FakeEnv, FakeLog, FakeStdin, FakeStdout }
 import unix { FakeTerminal }
 import extra/tui
-import ./helpers { built_in, pantry, porch }
+import ./helpers { built_in, pantry, pantry_with_story, porch }
 
 shared type FakeStderr { out: List<u8> = [] }
 
@@ -108,6 +108,16 @@ test "a castle is played from its file, and no file is written" {
   expect Fs.changes_tried == 0
 }
 
+test "q exits with 0 at once from an ending that's reached a second time" {
+  run_as_written()
+  Stdin.after(1s, "ljg\rm")
+  Stdin.after(2s, "\x1b")
+  Stdin.after(3s, "\r")
+  Stdin.after(4s, "q")
+  expect run_with("a.txt", pantry_with_story) == 0 and not Stdout.out.contains("Quit?")
+  expect last_screen().starts_with("The end  1 room finished\n")
+}
+
 // Returns what's said of a file that's refused before the screen is touched.
 fn refusal(arguments: Str, contents: [u8]) -> List<Text> {
   expect run_with(arguments, contents) == 1 and Stdout.out.is_empty() and not Terminal.has_set_mode
@@ -128,6 +138,18 @@ test "each faulty room gets one line, in order" {
     `a.txt:7: unknown word "NEVAR"`,
     "a.txt:19: step 3 of the solution is refused: the blot is stopped by a wall",
     "a.txt:27: the solution doesn't reach the stairs",
+  ]
+}
+
+test "a solution's fault says what stops the blot" {
+  wall = "#".repeat(12)
+  rooms = ["##@ o,o.>>##", "##@ o,~~>>##", "##@ o,>>  ##"].map(
+    row => "room: A\nsolution: l\n{wall}\n{row}\n{wall}\n"
+  )
+  expect refusal("--check a.txt", rooms.join("")) == [
+    "a.txt:2: step 1 of the solution is refused: the blot is stopped by another blot",
+    "a.txt:7: step 1 of the solution is refused: the blot is stopped by the moat",
+    "a.txt:12: step 1 of the solution is refused: the blot is stopped by the stairs",
   ]
 }
 
@@ -214,6 +236,17 @@ test "a draft prints just its ticked rooms, in the castle's order" {
   expect run_with("--draft a.txt", unsolved + unsolved.replace("Pantry", "Larder") + porch) == 0
   expect printed_afterward()
     == "room: The Pantry\nsolution: ljlllllk\nroom: The Porch\nsolution: lllllllllllllll\n"
+}
+
+test "a draft prints more than 2,000 keys, which --check then refuses" {
+  set_time_limit(120s)
+  run_as_written()
+  keys = "lj" + "hl".repeat(1_000) + "lllllk"
+  Stdin.after(1s, keys + "qy")
+  expect keys.size == 2_008 and run_with("--draft a.txt", pantry_with_story) == 0
+  expect printed_afterward() == "room: The Pantry\nsolution: {keys}\n"
+  expect run_with("--check a.txt", pantry_with_story.replace("ljlllllk", keys)) == 1
+  expect Stderr.out == "a.txt:4: a solution has 1 to 2,000 keys\n".bytes
 }
 
 test "a draft prints its keys at a signal, even while it's asking whether to quit" {

@@ -1,7 +1,10 @@
 // A Session runs the view with no terminal.
 import ./castle { Origin }
 import ./game { keys_of }
-import ./helpers { arrangements_of, built_in, chambers, nearest_stairs, pantry, play, solutions }
+import ./helpers {
+  arrangements_of, built_in, chambers, nearest_stairs, pantry, pantry_story, pantry_with_story,
+  play, solutions,
+}
 import ./room { Room, Spot }
 import ./words { Verb, vocabulary }
 
@@ -54,6 +57,14 @@ test "u takes a move back, and r starts the room again" {
   expect screen_after(to_the_comma + "j\x7f") == screen_after(to_the_comma + "ju")
   expect screen_after(to_the_comma + "r").contains("DOORS __AND")
   expect screen_after(to_the_comma + "ru").contains("DOORS , AND")
+}
+
+test "a restart at the start has its notice, but is no move" {
+  var app = app_for(pantry_with_story), session = ui.Session.new((80, 24))
+  expect press(edit session, edit app, "r").contains("Everything is back where it started.")
+  expect press(edit session, edit app, "u").contains("There's nothing to take back.")
+  _ = press(edit session, edit app, "q")
+  expect session.has_quit()
 }
 
 test "Backspace takes a move back on a terminal that sends it as Ctrl-H" {
@@ -160,6 +171,14 @@ test "the game ends once every room is finished, even if some were skipped" {
   expect screen_of(edit app, "m\r").contains("nonsense  LOWER BRIDGES DISMISS GUARDS")
 }
 
+test "Esc from the ending's map leads to the last room's stairs, and Enter to the ending again" {
+  var app = app_for(pantry_with_story)
+  ending = screen_of(edit app, "ljg\r")
+  expect ending.starts_with("The end  1 room finished\n")
+  expect screen_of(edit app, "m\x1b").starts_with("The Pantry") and app.game().is_won()
+  expect screen_of(edit app, "\r") == ending
+}
+
 const question = "Quit? Nothing is saved. y quits, any other key stays."
 
 // Types into a session that goes on, so that its scrolling is kept. Returns the screen.
@@ -258,6 +277,17 @@ test "the question stays through a resize, and takes just the bottom row at any 
 
   page = lines_of(screen_after(keys, size: (columns, page_rows)))
   expect every row in 0..rows - 1 { lines[row] == (page.get(row) else "") }
+}
+
+fn pasted(text: Str) -> Text { "\x1b[200~{text}\x1b[201~" }
+
+test "a paste is no answer to the question, and no move" {
+  var app = app_for(pantry_with_story), session = ui.Session.new((80, 24))
+  before = press(edit session, edit app, "l")
+  asking = press(edit session, edit app, "q")
+  expect asking.ends_with(question) and press(edit session, edit app, pasted("y")) == asking
+  expect press(edit session, edit app, "n") == before
+  expect press(edit session, edit app, pasted("jg")) == before and not session.has_quit()
 }
 
 test "Enter takes the question away from the map, and chooses no room" {
@@ -832,6 +862,25 @@ fn tale(size: Int) -> Text {
 
 fn wall_rows(screen: Str) -> Int { screen.lines().count(line => line.contains("▒▒")) }
 
+const pantry_legend = "● period  Π door  ▄█ exit"
+
+test "the story is above the room and the legend under it, from 80 by 23 up" {
+  var app = app_for(pantry_with_story)
+  lines = lines_of(screen_of(edit app, "", (80, 23)))
+  expect lines[1] == pantry_story and wall_rows(lines[3..8].join("\n")) == 5
+  expect lines[9].trim() == pantry_legend
+
+  smaller = screen_of(edit app, "", each((80, 22), (79, 24)))
+  expect not smaller.contains("The cook") and not smaller.contains("exit")
+}
+
+test "a wide window has the page in its middle" {
+  var app = app_for(pantry_with_story)
+  lines = lines_of(screen_of(edit app, "", (120, 24)))
+  start = " ".repeat(20) + each("The Pantry", pantry_story, "withheld", "? rules")
+  expect lines.any(line => line.starts_with(start))
+}
+
 test "a long story gives way to the room and its reading, and is whole on the rules page" {
   story = tale(3_000)
   var app = app_for(pantry.replace("hint: Cut off the NEVER.", "story: {story}"))
@@ -875,6 +924,13 @@ test "whatever a room's size, no story, hint or legend takes a row from it or it
     expect shows_reading(screen, app.game()) and screen.contains("@")
     expect wall_rows(screen) == min(app.game().room.tiles.size, left)
   }
+}
+
+test "a name is whole up to 58 columns, in the title and on the map" {
+  (size, shown) = each((58, "a".repeat(58)), (59, "a".repeat(57) + "…"))
+  var app = app_for(pantry_with_story.replace("The Pantry", "a".repeat(size)))
+  expect screen_of(edit app, "").starts_with("{shown}  room 1 of 1\n")
+  expect screen_of(edit app, "m").contains(" 1  {shown}  @")
 }
 
 test "a long name leaves space for the rest of the title, and for the map's @" {
