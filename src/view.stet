@@ -4,21 +4,13 @@ import extra/tui { Run, Style }
 import ./app { App, Progress, RoomNumber }
 import ./board
 import ./brackets { bracket_passage }
-import ./castle { Castle }
 import ./game { Direction, Game }
+import ./layout { Contents, lay_out, page_width }
 import ./sentences { Passage }
 import ./servants { Verdict }
 import ./words { written }
 
-const page_width = 80
 const margin_width = 10
-
-// In a shorter window than this, the story and the legend give way to the room and its reading.
-const full_height = 23
-
-// In a window of at least this height, the room keeps a few rows however tall its reading is.
-const min_height_for_kept_rows = 20
-const kept_room_rows = 7
 
 // In a narrower window than this, a margin would leave the text beside it little space or none.
 const min_width_for_margin = 2 * margin_width
@@ -79,10 +71,10 @@ table sign_for(progress: Progress) -> Str {
 // This runs again after every key, so the state may change only inside a handler.
 pub fn show(edit app: App) {
   ui.with_size((columns, rows) => {
-    indent = indent_for(columns)
+    indent = max(columns - page_width, 0) / 2
     ui.column(height: :fill, padding: (indent, 0), () => {
       match app.page {
-        :floor => floor_page(edit app, columns, rows)
+        :floor => floor_page(edit app, columns - 2 * indent, rows)
         :handbook => handbook_page(edit app, columns)
         :plan(selected) => plan_page(edit app, selected)
         :ending => ending_page(edit app)
@@ -94,8 +86,6 @@ pub fn show(edit app: App) {
 
   if ui.is_pressed(:char('q')) and app.request_quit() { ui.quit() }
 }
-
-fn indent_for(columns: Size) -> Size { max(columns - page_width, 0) / 2 }
 
 // This floats over the page, so that it has the bottom row even where the keys don't fit.
 fn quit_question(edit app: App, columns: Size, indent: Size) {
@@ -116,16 +106,8 @@ fn quit_question(edit app: App, columns: Size, indent: Size) {
   })
 }
 
-fn floor_page(edit app: App, columns: Size, rows: Int) {
-  draw_floor(
-    app.castle.value,
-    app.number,
-    app.game(),
-    app.notice,
-    app.is_asking_to_quit,
-    columns,
-    rows,
-  )
+fn floor_page(edit app: App, width: Size, height: Size) {
+  draw_floor(app, app.game(), width, height)
 
   for direction in Direction.all {
     for key in keys_for(direction) {
@@ -147,62 +129,42 @@ fn is_backspace_pressed() -> Bool {
   ui.is_pressed(:backspace) or ui.is_pressed(:char('h'), mods: :ctrl)
 }
 
-fn draw_floor(
-  castle: Castle,
-  number: RoomNumber,
-  game: Game,
-  notice: Str,
-  is_asking_to_quit: Bool,
-  columns: Size,
-  rows: Int,
-) {
-  chamber = castle.chambers[number]
-  width = columns - 2 * indent_for(columns)
-  reading = game.servants().verdicts.map(verdict => verdict_row(verdict))
+// The game is given apart from the app, so that tests can draw any arrangement of its blots.
+fn draw_floor(app: App, game: Game, width: Size, height: Size) {
+  reading = game.servants().verdicts.flat_map(verdict => verdict_row(verdict).lines(width))
+  contents = Contents {
+    story: app.chamber().story,
+    room_height: game.room.tiles.size,
+    notice: app.notice,
+    reading_height: reading.size,
+    is_asking_to_quit: app.is_asking_to_quit,
+  }
 
-  // The title, the notice and the keys have a row each. Any that are left over by the room and its
-  // reading go to the rest of the notice, then to the legend, and then to the story.
-  reading_height = reading.sum(row => row.lines(width).size)
-  spare = rows - 3 - game.room.tiles.size - reading_height
-  is_long = tui.display_width(notice) > page_width
-  told = if is_long { excerpt(notice, width, 1 + max(spare, 0)) } else { "{notice}" }
-  notice_height = max(tui.wrap([Run { text: told }], width).size, 1)
-  for_story = spare - notice_height
-  has_legend = columns >= page_width and rows >= full_height and for_story >= 0
+  shown = lay_out(contents, width, height)
+  room_title(app)
+  if shown.story is some(story) { ui.text(story) }
 
-  // This comes first, so that no window is too narrow for it.
-  warning = if castle.origin is :draft { "draft: " } else { "" }
-  title(warning + short_name(chamber.name), "room {number + 1} of {castle.chambers.size}")
-  if has_legend and for_story > 0 { ui.text(excerpt(chamber.story, width, for_story)) }
-
-  // The room is the part that shrinks when there isn't space for everything.
+  // This shrinks to the rows that are left. If it can, it has a blank row above and below the room.
   ui.canvas(
-    height: :at_most(game.room.tiles.size + 2),
+    height: :at_most(contents.room_height + 2),
     (edit frame) => board.draw(edit frame, game),
   )
-  if has_legend {
+  if shown.has_legend {
     ui.styled_text(board.legend(game), wraps: false, align: :center)
   }
 
-  // What follows has to fit, or the widgets would take rows from every clause of the reading.
-  is_short = rows < min_height_for_kept_rows
-  kept = if is_short { 1 } else { min(game.room.tiles.size, kept_room_rows) }
+  if shown.notice is some(notice) { draw_notice(notice) }
+  draw_reading(reading, shown.reading_rows)
+  if shown.has_keys { floor_keys() }
+}
 
-  // The question is drawn over the keys, so they keep their row for it.
-  has_keys = not is_short or is_asking_to_quit or 1 + kept + notice_height + reading_height < rows
-  below_room = rows - 1 - kept - if has_keys { 1 } else { 0 }
-  if below_room > 0 {
-    draw_notice(if notice_height > below_room { excerpt(told, width, below_room) } else { told })
-  }
+fn room_title(app: App) {
+  // This comes first, so that no window is too narrow for it.
+  warning = if app.castle.origin is :draft { "draft: " } else { "" }
+  title(warning + short_name(app.chamber().name), "room {app.number + 1} of {app.room_count()}")
+}
 
-  for_reading = below_room - notice_height
-  if reading_height <= for_reading {
-    for row in reading { row.draw(columns) }
-  } else if for_reading > 0 {
-    draw_top(reading, width, for_reading)
-  }
-
-  if not has_keys { return }
+fn floor_keys() {
   ui.spacer()
   key_line([
     ("?", "rules"),
@@ -216,20 +178,20 @@ fn draw_floor(
   ])
 }
 
-// An empty notice keeps its row, so that the reading doesn't jump.
+// An empty text would take no row.
 fn draw_notice(notice: Str) {
   ui.text(if notice.is_empty() { " " } else { notice }, style: news, align: :center)
 }
 
-// Draws the top of a reading that's too tall for these rows.
-fn draw_top(reading: [LabeledRow], width: Size, rows: Int) {
-  require rows > 0
-
-  for line in reading.flat_map(row => row.lines(width)).first_items(rows - 1) {
-    ui.styled_text(line, wraps: false)
+// If the reading is too tall for its rows, the last of them says where the rest is.
+fn draw_reading(take lines: List<List<Run>>, rows: Size) {
+  if rows == 0 { return }
+  if lines.size > rows {
+    lines.truncate(rows - 1)
+    lines.push([Run { text: "More on the rules page.", style: quiet }])
   }
 
-  ui.label("More on the rules page.", quiet)
+  for line in take lines { ui.styled_text(line, wraps: false) }
 }
 
 // This page scrolls, so the whole reading can be seen here in a window that's too small for it.
@@ -356,18 +318,6 @@ fn LabeledRow.lines(self, width: Size) -> List<List<Run>> {
 
 fn LabeledRow.without_margin(self) -> List<Run> {
   [Run { text: "{@label} ", style: @style }] + @runs
-}
-
-// Returns as much of a paragraph as some rows can hold, with an ellipsis if that isn't all.
-fn excerpt(paragraph: Str, width: Size, max_rows: Int) -> Text {
-  require max_rows > 0
-
-  // The paragraph may be huge, so it's cut roughly before it's wrapped.
-  start = tui.truncate(paragraph, (width + 1) * max_rows)
-  rows = tui.wrap([Run { text: start }], width).map(runs => runs.map(run => run.text).join(""))
-  if rows.size <= max_rows { return start }
-  rest = rows[max_rows - 1..].join("")
-  (rows[..max_rows - 1] + [tui.truncate(rest, width)]).join("\n")
 }
 
 fn short_name(name: Str) -> Text { tui.truncate(name, max_name_width) }

@@ -1,5 +1,5 @@
 // A Session runs the view with no terminal.
-import ./castle { Origin }
+import ./castle { Castle, Origin }
 import ./game { keys_of }
 import ./helpers {
   arrangements_of, built_in, chambers, nearest_stairs, pantry, pantry_story, pantry_with_story,
@@ -472,11 +472,10 @@ fn wording(text: Str) -> List<u8> { text.bytes.filter(byte => byte is 'A'..='Z' 
 
 // Returns the floor page for any game, in a window of 80 columns.
 fn floor_screen(number: RoomNumber, game: Game, rows: Size) -> Text {
-  var session = ui.Session.new((80, rows))
+  var app = App.new(built_in), session = ui.Session.new((80, rows))
+  app.enter(number)
   session
-    .render((edit provider) => with ui.View = edit provider {
-      draw_floor(built_in, number, game, "", is_asking_to_quit: false, columns: 80, rows: rows)
-    })
+    .render((edit provider) => with ui.View = edit provider { draw_floor(app, game, 80, rows) })
     .text()
 }
 
