@@ -72,10 +72,11 @@ table sign_for(progress: Progress) -> Str {
 pub fn show(edit app: App) {
   ui.with_size((columns, rows) => {
     indent = max(columns - page_width, 0) / 2
+    width = columns - 2 * indent
     ui.column(height: :fill, padding: (indent, 0), () => {
       match app.page {
-        :floor => floor_page(edit app, columns - 2 * indent, rows)
-        :handbook => handbook_page(edit app, columns)
+        :floor => floor_page(edit app, width, rows)
+        :handbook => handbook_page(edit app, width)
         :plan(selected) => plan_page(edit app, selected)
         :ending => ending_page(edit app)
       }
@@ -131,7 +132,7 @@ fn is_backspace_pressed() -> Bool {
 
 // The game is given apart from the app, so that tests can draw any arrangement of its blots.
 fn draw_floor(app: App, game: Game, width: Size, height: Size) {
-  reading = game.servants().verdicts.flat_map(verdict => verdict_row(verdict).lines(width))
+  reading = game.servants().verdicts.flat_map(verdict => verdict_row(verdict, width).wrapped())
   contents = Contents {
     story: app.chamber().story,
     room_height: game.room.tiles.size,
@@ -184,27 +185,26 @@ fn draw_notice(notice: Str) {
 }
 
 // If the reading is too tall for its rows, the last of them says where the rest is.
-fn draw_reading(take lines: List<List<Run>>, rows: Size) {
-  if rows == 0 { return }
-  if lines.size > rows {
-    lines.truncate(rows - 1)
-    lines.push([Run { text: "More on the rules page.", style: quiet }])
+fn draw_reading(reading: [LabeledRow], rows: Size) {
+  if reading.size <= rows {
+    for row in reading { row.draw() }
+  } else if rows > 0 {
+    for row in reading[..rows - 1] { row.draw() }
+    ui.label("More on the rules page.", quiet)
   }
-
-  for line in take lines { ui.styled_text(line, wraps: false) }
 }
 
 // This page scrolls, so the whole reading can be seen here in a window that's too small for it.
-fn handbook_page(edit app: App, columns: Int) {
+fn handbook_page(edit app: App, width: Size) {
   title("The servants' handbook", app.chamber().name)
   ui.scroll("handbook", () => {
-    for verdict in app.game().servants().verdicts { verdict_row(verdict).draw(columns) }
+    for verdict in app.game().servants().verdicts { verdict_row(verdict, width).draw() }
     ui.label("")
-    for (topic, rule) in handbook { topic_row(topic, rule).draw(columns) }
+    for (topic, rule) in handbook { topic_row(topic, rule, width).draw() }
     ui.label("")
     ui.text(app.chamber().story)
     if app.hinted.has(app.number) and not app.chamber().hint.is_empty() {
-      topic_row("Hint", app.chamber().hint).draw(columns)
+      topic_row("Hint", app.chamber().hint, width).draw()
     }
   })
 
@@ -273,7 +273,7 @@ fn key_line(keys: [(Str, Str)]) {
   ui.styled_text(runs, wraps: false)
 }
 
-fn verdict_row(verdict: Verdict) -> LabeledRow {
+fn verdict_row(verdict: Verdict, width: Size) -> LabeledRow {
   (label, color, runs): (Str, tui.Color, List<Run>) = match verdict {
     :obeyed(passage) => ("obeyed", :green, passage_runs(passage))
     :waiting(passage) => ("withheld", :yellow, passage_runs(passage))
@@ -287,37 +287,39 @@ fn verdict_row(verdict: Verdict) -> LabeledRow {
     )
   }
 
-  LabeledRow { label, style: Style { color, bold: true }, runs }
+  LabeledRow(Run { text: label, style: Style { color, bold: true } }, runs, width)
 }
 
-fn topic_row(topic: Str, text: Str) -> LabeledRow {
-  LabeledRow { label: topic, style: heading, runs: [Run { text }] }
+fn topic_row(topic: Str, text: Str, width: Size) -> LabeledRow {
+  LabeledRow(Run { text: topic, style: heading }, [Run { text }], width)
 }
 
-data LabeledRow { label: Text, style: Style, runs: List<Run> }
+// A margin with a label in it, and the text that wraps beside it.
+data LabeledRow { label: Run, margin: Size, runs: List<Run>, text_width: Size }
 
-fn LabeledRow.draw(self, columns: Int) {
-  if columns < min_width_for_margin { return ui.styled_text(@without_margin()) }
+// On a narrow page the margin has no width, and the label begins the text instead.
+fn LabeledRow.new(take label: Run, take runs: List<Run>, width: Size) -> LabeledRow {
+  margin = if width < min_width_for_margin { 0 } else { margin_width }
+  if margin == 0 { runs.insert(0, Run { ..label, text: "{label.text} " }) }
+  LabeledRow { label, margin, runs, text_width: width - margin }
+}
+
+fn LabeledRow.draw(self) {
   ui.row(() => {
-    ui.label(@label, @style, width: :fixed(margin_width))
+    ui.label(@label.text, @label.style, width: :fixed(@margin))
     ui.styled_text(@runs, width: :fill)
   })
 }
 
-// Returns the rows of the screen that `draw` fills.
-fn LabeledRow.lines(self, width: Size) -> List<List<Run>> {
-  if width < min_width_for_margin { return tui.wrap(@without_margin(), width) }
-  var lines = tui.wrap(@runs, width - margin_width)
-  for at, edit line in lines {
-    label = if at == 0 { @label } else { "" }
-    line.insert(0, Run { text: label.pad_end(margin_width), style: @style })
+// Cuts this into pieces that each take one row of the screen. Only the first has the label.
+fn LabeledRow.wrapped(self) -> List<LabeledRow> {
+  var pieces = List<LabeledRow>()
+  for runs in take tui.wrap(@runs, @text_width) {
+    label = if pieces.is_empty() { @label } else { Run { text: "" } }
+    pieces.push(LabeledRow { label, margin: @margin, runs, text_width: @text_width })
   }
 
-  lines
-}
-
-fn LabeledRow.without_margin(self) -> List<Run> {
-  [Run { text: "{@label} ", style: @style }] + @runs
+  pieces
 }
 
 fn short_name(name: Str) -> Text { tui.truncate(name, max_name_width) }
