@@ -3,6 +3,9 @@ import ./helpers { arrangements_of, chambers, is_open, play, solutions }
 import ./room { Blot, Room }
 import ./servants { clears }
 
+// Makes a castle of any room, even one that no file could give.
+pub fn draft_of(chamber: Chamber) -> Castle { Castle { origin: :draft, chambers: [chamber] } }
+
 test "every room can be finished" {
   at = each(0..chambers.size)
   var game = Game(chambers[at].room)

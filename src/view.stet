@@ -108,7 +108,7 @@ fn quit_question(edit app: App, columns: Size, indent: Size) {
 }
 
 fn floor_page(edit app: App, width: Size, height: Size) {
-  draw_floor(app, app.game(), width, height)
+  draw_floor(app, width, height)
 
   for direction in Direction.all {
     for key in keys_for(direction) {
@@ -130,8 +130,8 @@ fn is_backspace_pressed() -> Bool {
   ui.is_pressed(:backspace) or ui.is_pressed(:char('h'), mods: :ctrl)
 }
 
-// The game is given apart from the app, so that tests can draw any arrangement of its blots.
-fn draw_floor(app: App, game: Game, width: Size, height: Size) {
+fn draw_floor(app: App, width: Size, height: Size) {
+  game = app.game()
   reading = game.servants().verdicts.flat_map(verdict => verdict_row(verdict, width).wrapped())
   contents = Contents {
     story: app.chamber().story,

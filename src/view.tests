@@ -1,11 +1,12 @@
 // A Session runs the view with no terminal.
-import ./castle { Castle, Origin }
+import ./castle { Castle, Origin, draft_of }
+import ./castle_file { Chamber }
 import ./game { keys_of }
 import ./helpers {
   arrangements_of, built_in, chambers, nearest_stairs, pantry, pantry_story, pantry_with_story,
   play, solutions,
 }
-import ./room { Room, Spot }
+import ./room { Blot, Room, Spot }
 import ./words { Verb, vocabulary }
 
 const right = "\x1b[C"
@@ -15,11 +16,20 @@ const up = "\x1b[A"
 // These keys roll the first room's blot into the gap before AND.
 const to_the_comma = "llllllllkljj"
 
-fn screen_of(edit app: App, keys: Str, size: (Int, Int) = (80, 24)) -> Text {
-  var session = ui.Session.new(size)
+// Types into a session that goes on, so that its scrolling is kept. Returns the screen.
+fn press(edit session: ui.Session, edit app: App, keys: Str) -> Text {
   session.send_keys(keys)
   session.render((edit provider) => with ui.View = edit provider { show(edit app) }).text()
 }
+
+fn screen_of(edit app: App, keys: Str, size: (Int, Int) = (80, 24)) -> Text {
+  var session = ui.Session.new(size)
+  press(edit session, edit app, keys)
+}
+
+fn lines_of(screen: Str) -> List<Text> { screen.lines().map(line => "{line}") }
+
+fn wall_rows(screen: Str) -> Int { screen.lines().count(line => line.contains("▒▒")) }
 
 // Returns the text on the screen after these keys are typed in a room.
 fn screen_after(keys: Str, room: RoomNumber = 0, size: (Int, Int) = (80, 24)) -> Text {
@@ -181,12 +191,6 @@ test "Esc from the ending's map leads to the last room's stairs, and Enter to th
 
 const question = "Quit? Nothing is saved. y quits, any other key stays."
 
-// Types into a session that goes on, so that its scrolling is kept. Returns the screen.
-fn press(edit session: ui.Session, edit app: App, keys: Str) -> Text {
-  session.send_keys(keys)
-  session.render((edit provider) => with ui.View = edit provider { show(edit app) }).text()
-}
-
 fn quits_after(keys: Str) -> Bool {
   var app = App.new(built_in), session = ui.Session.new((80, 24))
   _ = press(edit session, edit app, keys)
@@ -264,7 +268,7 @@ test "the question stays through a resize, and takes just the bottom row at any 
   columns = each(1, 2, 6, 10, 52, 53, 80, 121)
   rows = each(1, 2, 3, 4, 5, 24, 50)
   session.resize((columns, rows))
-  lines = press(edit session, edit app, "").lines().map(line => "{line}")
+  lines = lines_of(press(edit session, edit app, ""))
   shown = if columns < question.size { question[..columns - 1] + "…" } else { "{question}" }
   expect lines.size == rows and lines[rows - 1] == " ".repeat(max(columns - 80, 0) / 2) + shown
 
@@ -304,7 +308,7 @@ test "i gives the room's hint" {
 // Returns the rules page, scrolled to its end, without the title and the keys.
 fn end_of_handbook(edit app: App, size: (Int, Int)) -> Text {
   var session = ui.Session.new(size)
-  lines = press(edit session, edit app, "?" + down.repeat(150)).lines().map(line => "{line}")
+  lines = lines_of(press(edit session, edit app, "?" + down.repeat(150)))
   _ = press(edit session, edit app, "?")
   squeezed(lines[1..lines.size - 1].join(""))
 }
@@ -362,7 +366,7 @@ test "a small window keeps the reading and the apprentice" {
 
 test "the Throne Room is whole at 80 by 22, when its reading has grown to five rows" {
   screen = screen_after(solutions[12][..74], room: 12, size: (80, 22))
-  expect screen.lines().count(line => line.contains("▒▒")) == chambers[12].room.tiles.size
+  expect wall_rows(screen) == chambers[12].room.tiles.size
 }
 
 test "the reading runs from the top, as the servants read it" {
@@ -392,12 +396,13 @@ fn bracketed(passage: Passage) -> Text {
   bracket_passage(passage).map(phrase => phrase.text).join("")
 }
 
+const reading_labels: List<Text> = ["obeyed    ", "withheld  ", "nonsense  "]
+
 // Returns whether the screen has every row of the reading, in order, and no other row.
 fn shows_reading(screen: Str, game: Game) -> Bool {
   reading = reading_of(game)
-  labels = ["obeyed    ", "withheld  ", "nonsense  "]
   squeezed(screen).contains(squeezed(reading.map(((label, text)) => label + text).join("")))
-    and screen.lines().count(line => labels.any(label => line.trim().starts_with(label)))
+    and screen.lines().count(line => reading_labels.any(label => line.trim().starts_with(label)))
       == reading.size
 }
 
@@ -452,11 +457,10 @@ test "however narrow the window, the handbook scrolls through the reading, rules
 
   // The title and the keys leave one row for the page.
   var session = ui.Session.new((each(2, 5, 9, 10, 11, 12, 19, 20, 21, 80), 3)), seen = ""
-  for _ in 0..2 * page.size {
-    frame = session.render((edit provider) => with ui.View = edit provider { show(edit app) })
-    seen.add(squeezed(frame.text().lines()[1]))
+  for at in 0..2 * page.size {
+    screen = press(edit session, edit app, if at == 0 { "" } else { down })
+    seen.add(squeezed(screen.lines()[1]))
     if seen.size >= page.size { break }
-    session.send_keys(down)
   }
 
   expect seen == page
@@ -470,13 +474,10 @@ test "the handbook has its rules in a window of 10 columns" {
 // Returns the words and commas in some text, without the brackets or anything else.
 fn wording(text: Str) -> List<u8> { text.bytes.filter(byte => byte is 'A'..='Z' | ',') }
 
-// Returns the floor page for any game, in a window of 80 columns.
-fn floor_screen(number: RoomNumber, game: Game, rows: Size) -> Text {
-  var app = App.new(built_in), session = ui.Session.new((80, rows))
-  app.enter(number)
-  session
-    .render((edit provider) => with ui.View = edit provider { draw_floor(app, game, 80, rows) })
-    .text()
+// Returns a draft of one built-in room, with these blots in place of its own.
+fn app_with_blots(number: RoomNumber, blots: [Blot]) -> App {
+  chamber = chambers[number]
+  App.new(draft_of(Chamber { ..chamber, room: Room { ..chamber.room, blots } }))
 }
 
 test "80 by 24 has space for the whole room and the whole reading, however the blots are placed" {
@@ -484,9 +485,10 @@ test "80 by 24 has space for the whole room and the whole reading, however the b
   number = each(0..chambers.size)
   room = chambers[number].room
   for blots in arrangements_of(room) {
-    game = Game(Room { ..room, blots })
-    screen = floor_screen(number, game, rows: 24)
-    expect screen.lines().count(line => line.contains("▒▒")) == room.tiles.size
+    var app = app_with_blots(number, blots)
+    screen = screen_of(edit app, "")
+    game = app.game()
+    expect wall_rows(screen) == room.tiles.size
     expect shows_reading(screen, game)
     expect reading_of(game).all(((_, text)) => screen.contains(text))
     expect wording(screen.lines().filter(line => line.contains("▒▒")).join(""))
@@ -499,12 +501,13 @@ test "no room scrolls while its story or its legend is shown, however long its r
   set_time_limit(120s)
   number = each(0..chambers.size)
   room = chambers[number].room
-  games = arrangements_of(room).map(blots => Game(Room { ..room, blots }))
-  game = games.max_by(each => reading_of(each).size) else panic("a room has an arrangement")
+  apps = arrangements_of(room).map(blots => app_with_blots(number, blots))
+  var app =
+    copy apps.max_by(each => reading_of(each.game()).size) else panic("a room has an arrangement")
   for rows in 0..=30 {
-    screen = floor_screen(number, game, rows)
+    screen = screen_of(edit app, "", (80, rows))
     if screen.contains(chambers[number].story.first_bytes(30)) or screen.contains("exit") {
-      expect screen.lines().count(line => line.contains("▒▒")) == room.tiles.size
+      expect wall_rows(screen) == room.tiles.size
     }
   }
 }
@@ -520,10 +523,10 @@ test "no keys crash the game, or hide the apprentice or the reading, in a window
   var app = App.new(built_in), session = ui.Session.new((Int(columns), Int(rows)))
   app.enter(room)
   for choice in choices.first_items(40) {
-    frame = session.render((edit provider) => with ui.View = edit provider { show(edit app) })
-    if app.page is :floor and columns >= 40 and rows >= 16 { expect frame.text().contains("@") }
+    screen = press(edit session, edit app, "")
+    if app.page is :floor and columns >= 40 and rows >= 16 { expect screen.contains("@") }
     if app.page is :floor and columns >= 20 and rows >= rows_needed(app, Int(columns), Int(rows)) {
-      expect shows_reading(frame.text(), app.game())
+      expect shows_reading(screen, app.game())
     }
 
     events = session.active_events()
@@ -859,8 +862,6 @@ fn tale(size: Int) -> Text {
   List.filled_by(size / 5, at => "w{at.zero_pad(3)}").join(" ") + "."
 }
 
-fn wall_rows(screen: Str) -> Int { screen.lines().count(line => line.contains("▒▒")) }
-
 const pantry_legend = "● period  Π door  ▄█ exit"
 
 test "the story is above the room and the legend under it, from 80 by 23 up" {
@@ -985,8 +986,8 @@ test "at any width, a tall reading is its own top rows, below the room and the w
   columns = each(6..80)
   rows = each(20..=25)
   kept = min(app.game().room.tiles.size, 7)
-  lines = screen_of(edit app, "", (columns, rows)).lines().map(line => "{line}")
-  whole = screen_of(edit app, "", (columns, 900)).lines().map(line => "{line}")
+  lines = lines_of(screen_of(edit app, "", (columns, rows)))
+  whole = lines_of(screen_of(edit app, "", (columns, 900)))
 
   // With space to spare, the room has a blank row above it and another below.
   below_room = whole[3 + app.game().room.tiles.size..899]
@@ -1011,8 +1012,6 @@ test "no notice takes the room's seven rows, however long it is or narrow the wi
   expect lines.size == rows and lines[2].contains("@") and lines[8].trim().starts_with("w")
   expect lines[rows - 1].starts_with("?")
 }
-
-fn lines_of(screen: Str) -> List<Text> { screen.lines().map(line => "{line}") }
 
 const throne_reading: List<Text> = [
   "obeyed    [DISMISS (RED GUARDS AND",
@@ -1142,10 +1141,9 @@ test "at any height, the reading is shown from its top, and says where any rest 
   _ = screen_of(edit app, keys.map(key => ["i", "g", "l", "j"][key % 4]).join(""))
   (_, reading) = notice_and_reading(edit app, columns)
   if is_quitting { _ = app.request_quit() }
-  labels = ["obeyed    ", "withheld  ", "nonsense  "]
   for rows in 0..=30 {
     lines = lines_of(screen_of(edit app, "", (columns, rows)))
-    top = lines.find_where(line => labels.any(label => line.contains(label))) else continue
+    top = lines.find_where(line => reading_labels.any(label => line.contains(label))) else continue
     end = lines.find_where(line => line.trim() == more)
     if end is some(pointer) {
       expect pointer - top < reading.size and reading.starts_with(lines[top..pointer])
