@@ -1,42 +1,17 @@
-// A Session runs the view with no terminal.
-import ./castle { Castle, Origin, draft_of }
+// The keys that make moves. The other tests of the screen are in screens/, by topic.
+import ./castle { draft_of }
 import ./castle_file { Chamber }
-import ./game { keys_of }
 import ./helpers {
   arrangements_of, built_in, chambers, nearest_stairs, pantry, pantry_story, pantry_with_story,
   play, solutions,
 }
 import ./room { Blot, Room, Spot }
+import ./screens/session {
+  app_for, down, go_to, keys_found, lines_of, marks_on, press, question, quits_after,
+  reading_labels, reading_of, right, screen_after, screen_of, shows_reading, squeezed, to_the_comma,
+  up, wall_rows, wrapped_height,
+}
 import ./words { Verb, vocabulary }
-
-const right = "\x1b[C"
-const down = "\x1b[B"
-const up = "\x1b[A"
-
-// These keys roll the first room's blot into the gap before AND.
-const to_the_comma = "llllllllkljj"
-
-// Types into a session that goes on, so that its scrolling is kept. Returns the screen.
-fn press(edit session: ui.Session, edit app: App, keys: Str) -> Text {
-  session.send_keys(keys)
-  session.render((edit provider) => with ui.View = edit provider { show(edit app) }).text()
-}
-
-fn screen_of(edit app: App, keys: Str, size: (Int, Int) = (80, 24)) -> Text {
-  var session = ui.Session.new(size)
-  press(edit session, edit app, keys)
-}
-
-fn lines_of(screen: Str) -> List<Text> { screen.lines().map(line => "{line}") }
-
-fn wall_rows(screen: Str) -> Int { screen.lines().count(line => line.contains("▒▒")) }
-
-// Returns the text on the screen after these keys are typed in a room.
-fn screen_after(keys: Str, room: RoomNumber = 0, size: (Int, Int) = (80, 24)) -> Text {
-  var app = App.new(built_in)
-  app.enter(room)
-  screen_of(edit app, keys, size)
-}
 
 test "the reading changes as soon as a blot hatches" {
   expect screen_after("").contains("obeyed    [OPEN (RED DOORS AND GATES)].")
@@ -112,9 +87,6 @@ test "a look at the map doesn't disturb the room" {
   expect screen_after(to_the_comma + each("mm", "m\r", "m{down}\x1b")) == screen_after(to_the_comma)
 }
 
-// Returns the keys that go to a room by the map, from any other.
-fn go_to(room: RoomNumber) -> Text { "m" + up.repeat(chambers.size) + down.repeat(room) + "\r" }
-
 test "a room keeps its position and its moves while the apprentice is in another" {
   var app = App.new(built_in)
   expect screen_of(edit app, to_the_comma + go_to(1) + "kk" + go_to(0))
@@ -146,13 +118,6 @@ test "a room that was left from its stairs is restarted, and one undo goes back 
 
 test "leaving the map without choosing doesn't restart a room from its stairs" {
   expect screen_after(solutions[0] + each("mm", "m\x1b")) == screen_after(solutions[0])
-}
-
-// Returns each mark that's on the map, with its room's number as shown.
-fn marks_on(screen: Str) -> List<Text> {
-  screen.lines()
-    .filter(line => line.contains("✓") or line.contains("…"))
-    .map(line => line.words().list().first_items(2).join(" "))
 }
 
 test "the map tells a room that's begun from one that's finished" {
@@ -187,14 +152,6 @@ test "Esc from the ending's map leads to the last room's stairs, and Enter to th
   expect ending.starts_with("The end  1 room finished\n")
   expect screen_of(edit app, "m\x1b").starts_with("The Pantry") and app.game().is_won()
   expect screen_of(edit app, "\r") == ending
-}
-
-const question = "Quit? Nothing is saved. y quits, any other key stays."
-
-fn quits_after(keys: Str) -> Bool {
-  var app = App.new(built_in), session = ui.Session.new((80, 24))
-  _ = press(edit session, edit app, keys)
-  session.has_quit()
 }
 
 test "q quits at once if no room has a tick or a move to take back" {
@@ -380,34 +337,6 @@ test "the reading runs from the top, as the servants read it" {
   expect screen_after("", room: 12).contains(rows.join("\n"))
 }
 
-// Leaves out the spaces, the line breaks and any scroll bar, so that wrapping makes no difference.
-fn squeezed(text: Str) -> Text { text.replace("┃", "").words().list().join("") }
-
-// Returns the label and the text that each row of the reading ought to have.
-fn reading_of(game: Game) -> List<(Text, Text)> {
-  game.servants().verdicts.map(verdict => match verdict {
-    :obeyed(passage) => ("obeyed", bracketed(passage))
-    :waiting(passage) => ("withheld", bracketed(passage))
-    :ignored(tokens, flaw) => ("nonsense", "{written(tokens)}  {flaw.reason}")
-  })
-}
-
-fn bracketed(passage: Passage) -> Text {
-  bracket_passage(passage).map(phrase => phrase.text).join("")
-}
-
-const reading_labels: List<Text> = ["obeyed    ", "withheld  ", "nonsense  "]
-
-// Returns whether the screen has every row of the reading, in order, and no other row.
-fn shows_reading(screen: Str, game: Game) -> Bool {
-  reading = reading_of(game)
-  squeezed(screen).contains(squeezed(reading.map(((label, text)) => label + text).join("")))
-    and screen.lines().count(line => reading_labels.any(label => line.trim().starts_with(label)))
-      == reading.size
-}
-
-fn height_of(text: Str, columns: Int) -> Int { tui.wrap([Run { text }], columns).size }
-
 // Returns the rows that the floor page needs for its whole reading and its notice, in a window of
 // some height. The title and the keys take one each.
 fn rows_needed(app: App, columns: Int, rows: Int) -> Int {
@@ -415,8 +344,8 @@ fn rows_needed(app: App, columns: Int, rows: Int) -> Int {
   for_room = if rows < 20 { 1 } else { min(app.game().room.tiles.size, 7) }
   2
     + for_room
-    + max(height_of(app.notice, width), 1)
-    + reading_of(app.game()).sum(((_, text)) => height_of(text, width - 10))
+    + max(wrapped_height(app.notice, width), 1)
+    + reading_of(app.game()).sum(((_, text)) => wrapped_height(text, width - 10))
 }
 
 test "the reading is up to date after every key that finishes a room, and every undo" {
@@ -698,8 +627,6 @@ test "wherever the apprentice goes, every room keeps its moves, mark, keys and h
   expect session.has_quit() == diary.marks().is_empty()
 }
 
-fn app_for(file: Str, origin: Origin = :file) -> App { App.new(Castle.from_file(file, origin)) }
-
 test "a castle from a file has the same keys and rules, and an ending with no Queen" {
   var app = app_for(pantry)
   start = screen_of(edit app, "")
@@ -723,10 +650,6 @@ test "i says so if a room has no hint, and the rules page gains nothing" {
   var app = app_for(pantry.replace("hint: Cut off the NEVER.", each("", "hint: ")))
   expect screen_of(edit app, "i").contains("This room has no hint.")
   expect not screen_of(edit app, "?", (80, 50)).contains("Hint")
-}
-
-fn keys_found(app: App, room: RoomNumber) -> Text? {
-  app.solution_found(room).map(steps => keys_of(steps))
 }
 
 fn pantry_keys_after(keys: Str) -> Text? {
@@ -920,7 +843,7 @@ test "whatever a room's size, no story, hint or legend takes a row from it or it
   for (columns, rows) in [(80, 24), (80, 23), (81, 30), (79, 24), (40, 20), (120, 50)] {
     screen = screen_of(edit app, "", (columns, rows))
     width = min(columns, 80) - 10
-    left = rows - 3 - reading_of(app.game()).sum(((_, row)) => height_of(row, width))
+    left = rows - 3 - reading_of(app.game()).sum(((_, row)) => wrapped_height(row, width))
     expect shows_reading(screen, app.game()) and screen.contains("@")
     expect wall_rows(screen) == min(app.game().room.tiles.size, left)
   }
@@ -1073,7 +996,7 @@ fn notice_and_reading(edit app: App, columns: Int) -> (List<Text>, List<Text>) {
 
   // A blank row follows the room, and then the legend if the window is wide enough.
   notice = wall + if columns < 80 { 2 } else { 3 }
-  reading = notice + max(height_of(app.notice, min(columns, 80)), 1)
+  reading = notice + max(wrapped_height(app.notice, min(columns, 80)), 1)
   (lines[notice..reading], lines[reading..899].filter(line => not line.is_empty()))
 }
 
