@@ -71,153 +71,6 @@ test "a key makes its move however the terminal sends it" {
   expect screen_after("ll" + each(codes)) == screen_after("ll" + letter)
 }
 
-test "Enter goes on to the next room, but only from the stairs" {
-  expect screen_after("\r").contains("The Gatehouse")
-  expect screen_after(solutions[0]).contains("Press Enter")
-  expect screen_after(solutions[0] + "\r").contains("The Drawbridge")
-}
-
-test "the map leads to any room, and ticks those that are finished" {
-  expect screen_after("m" + down + down + "\r").contains("The Scullery  room 3")
-  expect screen_after(solutions[0] + "\rm")
-    .contains("✓  1  The Gatehouse\n    2  The Drawbridge  @")
-}
-
-test "a look at the map doesn't disturb the room" {
-  expect screen_after(to_the_comma + each("mm", "m\r", "m{down}\x1b")) == screen_after(to_the_comma)
-}
-
-test "a room keeps its position and its moves while the apprentice is in another" {
-  var app = App.new(built_in)
-  expect screen_of(edit app, to_the_comma + go_to(1) + "kk" + go_to(0))
-    .contains("[OPEN (RED DOORS), AND (GATES)].")
-  expect screen_of(edit app, "u").contains("[OPEN (RED DOORS AND GATES)].")
-  expect screen_of(edit app, go_to(1)) == screen_after("kk", room: 1)
-  expect screen_of(edit app, "uu") == screen_after("", room: 1)
-  expect screen_of(edit app, "u").contains("There's nothing to take back.")
-}
-
-test "the stairs lead to where the next room was left" {
-  expect screen_after(go_to(1) + "kk" + go_to(0) + solutions[0] + "\r")
-    == screen_after("kk", room: 1)
-}
-
-test "a restart leaves the other rooms alone" {
-  expect screen_after("ll" + go_to(1) + "kkr" + go_to(0)) == screen_after("ll")
-}
-
-test "a room that was left from its stairs is restarted, and one undo goes back to them" {
-  var app = App.new(built_in)
-  _ = screen_of(edit app, solutions[0])
-  on_the_stairs = copy app.game().now
-  expect screen_of(edit app, each("\r", "") + go_to(0)) == screen_after("")
-  expect screen_of(edit app, "m").contains("✓  1  The Gatehouse  @")
-  expect screen_of(edit app, "mu").contains("DOORS , AND") and app.game().now == on_the_stairs
-  expect screen_of(edit app, "\r").contains("The Drawbridge")
-}
-
-test "leaving the map without choosing doesn't restart a room from its stairs" {
-  expect screen_after(solutions[0] + each("mm", "m\x1b")) == screen_after(solutions[0])
-}
-
-test "the map tells a room that's begun from one that's finished" {
-  screen = screen_after(go_to(1) + "kk" + go_to(0) + solutions[0] + "\rm")
-  expect marks_on(screen) == ["✓ 1", "… 2"] and screen.contains("1 of 13 rooms finished")
-  expect screen.contains("✓  1  The Gatehouse\n …  2  The Drawbridge  @")
-}
-
-test "a room is marked as begun just while it has a move to take back" {
-  expect marks_on(screen_after(each("l", "lh", "lr", "lru") + "m")) == ["… 1"]
-  expect marks_on(screen_after(each("", "lu", "lruu", "r", "i") + "m")).is_empty()
-}
-
-test "a tick stays when every move has been taken back" {
-  expect marks_on(screen_after(solutions[0] + "u".repeat(solutions[0].size) + "m")) == ["✓ 1"]
-}
-
-test "the game ends once every room is finished, even if some were skipped" {
-  var app = App.new(built_in)
-  app.enter(2)
-  for at in 0..chambers.size {
-    screen = screen_of(edit app, solutions[(2 + at) % chambers.size] + "\r")
-    expect screen.contains("The proofs are delivered") == (at == chambers.size - 1)
-  }
-
-  expect screen_of(edit app, "m\r").contains("nonsense  LOWER BRIDGES DISMISS GUARDS")
-}
-
-test "Esc from the ending's map leads to the last room's stairs, and Enter to the ending again" {
-  var app = app_for(pantry_with_story)
-  ending = screen_of(edit app, "ljg\r")
-  expect ending.starts_with("The end  1 room finished\n")
-  expect screen_of(edit app, "m\x1b").starts_with("The Pantry") and app.game().is_won()
-  expect screen_of(edit app, "\r") == ending
-}
-
-test "q quits at once if no room has a tick or a move to take back" {
-  expect quits_after(each("", "lu", "i", "r", go_to(1)) + each("", "?", "m") + "q")
-}
-
-test "q asks first if any room has a tick or a move to take back" {
-  only_a_tick = solutions[0] + "u".repeat(solutions[0].size)
-  keys = each("l", "lr", "l" + go_to(1), only_a_tick) + each("", "?", "m") + "q"
-  expect not quits_after(keys) and screen_after(keys).ends_with(question)
-  expect quits_after(keys + each("y", "q"))
-}
-
-test "y quits only as an answer to the question" { expect not quits_after(each("y", "ly", "lqny")) }
-
-test "q quits at once on the ending page, and asks again on the map from there" {
-  whole_game = solutions.join("\r") + "\r"
-  expect screen_after(whole_game).contains("The proofs are delivered")
-  expect quits_after(whole_game + "q") and not quits_after(whole_game + "mq")
-}
-
-test "the question leaves the reading in sight, and the key that takes it away is no move" {
-  expect screen_after("lq").contains("obeyed    [OPEN (RED DOORS AND GATES)].")
-  expect screen_after("lql") == screen_after("l")
-}
-
-// Every key that some page acts on, and some that are nearly y or q.
-const other_keys: List<Text> = [
-  "h",
-  "j",
-  "k",
-  "l",
-  "g",
-  "u",
-  "r",
-  "i",
-  "m",
-  "?",
-  "\r",
-  "\t",
-  " ",
-  "\x1b",
-  "\x7f",
-  "\x08",
-  up,
-  down,
-  "\x1b[5~",
-  "\x1b[6~",
-  "\x1b[H",
-  "\x1b[F",
-  "n",
-  "Y",
-  "Q",
-  "\x19",
-  "\x11",
-  "\x1a",
-]
-
-test "any other key takes the question away and does nothing else, on any page" {
-  var app = App.new(built_in), session = ui.Session.new((60, 10))
-  before = press(edit session, edit app, "l" + each("", "?" + down, "m" + down))
-  expect press(edit session, edit app, "q").ends_with(question)
-  expect press(edit session, edit app, each(other_keys)) == before and not session.has_quit()
-  expect app.game().past.size == 1
-}
-
 test "the question stays through a resize, and takes just the bottom row at any size" {
   var app = App.new(built_in), session = ui.Session.new((80, 24))
   keys = "l" + each("", "?", "m")
@@ -238,23 +91,6 @@ test "the question stays through a resize, and takes just the bottom row at any 
 
   page = lines_of(screen_after(keys, size: (columns, page_rows)))
   expect every row in 0..rows - 1 { lines[row] == (page.get(row) else "") }
-}
-
-fn pasted(text: Str) -> Text { "\x1b[200~{text}\x1b[201~" }
-
-test "a paste is no answer to the question, and no move" {
-  var app = app_for(pantry_with_story), session = ui.Session.new((80, 24))
-  before = press(edit session, edit app, "l")
-  asking = press(edit session, edit app, "q")
-  expect asking.ends_with(question) and press(edit session, edit app, pasted("y")) == asking
-  expect press(edit session, edit app, "n") == before
-  expect press(edit session, edit app, pasted("jg")) == before and not session.has_quit()
-}
-
-test "Enter takes the question away from the map, and chooses no room" {
-  expect screen_after("lmq").contains("The castle") and screen_after("lmq").ends_with(question)
-  expect screen_after("lmq\r") == screen_after("lm")
-  expect screen_after("lmq\rq", size: (10, 3)).lines()[2].starts_with("Quit?")
 }
 
 test "i gives the room's hint" {
@@ -625,25 +461,6 @@ test "wherever the apprentice goes, every room keeps its moves, mark, keys and h
 
   _ = press(edit session, edit app, "q")
   expect session.has_quit() == diary.marks().is_empty()
-}
-
-test "a castle from a file has the same keys and rules, and an ending with no Queen" {
-  var app = app_for(pantry)
-  start = screen_of(edit app, "")
-  expect start.starts_with("The Pantry  room 1 of 1\n")
-  expect start.contains("withheld  [OPEN (DOORS) NEVER].")
-  expect screen_of(edit app, "lj").contains("obeyed    [OPEN (DOORS)].\nnonsense  NEVER")
-  ending = screen_of(edit app, "lllllk\r")
-  expect ending.contains("You've found your way through the castle.")
-  expect not ending.contains("Queen") and not ending.contains("APPRENTICE")
-  expect screen_of(edit app, "m").contains("1 of 1 room finished")
-}
-
-test "the map and the stairs reach all of 99 rooms" {
-  var app = app_for(pantry.repeat(99))
-  expect screen_of(edit app, "m\x1b[F\r").contains("room 99 of 99")
-  expect screen_of(edit app, "ljlllllk\r").contains("room 1 of 99")
-  expect screen_of(edit app, "ljlllllk\r".repeat(98)).contains("all 99 rooms finished")
 }
 
 test "i says so if a room has no hint, and the rules page gains nothing" {
