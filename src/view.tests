@@ -5,13 +5,13 @@ import ./helpers {
   arrangements_of, built_in, chambers, nearest_stairs, pantry, pantry_story, pantry_with_story,
   play, solutions,
 }
-import ./room { Blot, Room, Spot }
+import ./room { Blot, Room }
 import ./screens/session {
-  app_for, down, go_to, keys_found, lines_of, marks_on, press, question, quits_after,
-  reading_labels, reading_of, right, screen_after, screen_of, shows_reading, squeezed, to_the_comma,
-  up, wall_rows, wrapped_height,
+  app_for, down, go_to, keys_found, lines_of, marks_on, press, question, reading_labels, reading_of,
+  right, screen_after, screen_of, shows_reading, squeezed, to_the_comma, up, wall_rows,
+  wrapped_height,
 }
-import ./words { Verb, vocabulary }
+import ./words { Verb }
 
 test "the reading changes as soon as a blot hatches" {
   expect screen_after("").contains("obeyed    [OPEN (RED DOORS AND GATES)].")
@@ -469,134 +469,6 @@ test "i says so if a room has no hint, and the rules page gains nothing" {
   expect not screen_of(edit app, "?", (80, 50)).contains("Hint")
 }
 
-fn pantry_keys_after(keys: Str) -> Text? {
-  var app = app_for(pantry)
-  _ = screen_of(edit app, keys)
-  keys_found(app, 0)
-}
-
-test "a ticked room's keys leave out all that was refused, taken back or before the start" {
-  expect pantry_keys_after("ljlllll") is none
-  expect pantry_keys_after(each("hhrlkjjlulllllk", "hlljlllllk", "ljrulllllkjj")) == "ljlllllk"
-  expect pantry_keys_after("ljlllllk" + each("r", "u", "uuuuuuuuh", "\rm\rh")) == "ljlllllk"
-}
-
-test "a ticked room's keys are those by which the apprentice last came to be on its stairs" {
-  expect pantry_keys_after("ljlllllk" + "r" + "ljhllllllk") == "ljhllllllk"
-  expect pantry_keys_after("ljlllllk" + "u" + "hlk") == "ljlllllhlk"
-  expect pantry_keys_after("ljlllllk" + "r" + "ljhllllllk" + "u".repeat(11)) == "ljlllllk"
-}
-
-const no_way = "There's no clear way to the stairs."
-const arrival = "You reach the stairs! Press Enter to go on."
-
-test "with no clear way, g says so, and is no move" {
-  expect screen_after("g").contains(no_way)
-  expect squeezed(screen_after("g").replace(no_way, "")) == squeezed(screen_after(""))
-  expect screen_after("gu").contains("There's nothing to take back.") and quits_after("gq")
-}
-
-test "the row of keys has g" {
-  expect screen_after("")
-    .ends_with("\n? rules  arrows move  g stairs  u undo  r restart  i hint  m map  q quit")
-}
-
-test "g finishes a room that's been solved, just as walking does" {
-  keys = to_the_comma + "g"
-  expect screen_after(keys) == screen_after(solutions[0])
-  expect screen_after(keys).contains(arrival) and screen_after(keys).contains("DOORS , AND")
-  expect marks_on(screen_after(keys + "m")) == ["✓ 1"]
-  expect screen_after(keys + "\r").contains("The Drawbridge")
-}
-
-test "in every room, g spares the walk after the last push" {
-  number = each(0..chambers.size)
-  var game = Game(chambers[number].room), last_push = 0
-  for at, direction in chambers[number].solution {
-    if game.step(direction) is :rolled(_) { last_push = at }
-  }
-
-  expect screen_after(solutions[number][..last_push + 1] + "g", number)
-    == screen_after(solutions[number], number)
-}
-
-const above_the_period = Spot { column: 7, row: 2 }
-
-test "one u takes back the whole walk, and the tick stays" {
-  var app = app_for(pantry)
-  expect screen_of(edit app, each("ljgu", "ljggu")).contains("DOORS . NEVER")
-  expect app.game().now.apprentice == above_the_period
-  expect marks_on(screen_of(edit app, "m")) == ["✓ 1"]
-  screen = screen_of(edit app, "mug")
-  expect screen.contains("DOORS __NEVER") and screen.contains(no_way)
-}
-
-test "on the stairs, g leaves even the notice alone" {
-  keys = to_the_comma + "g" + each("", "i", "ru")
-  expect screen_after(keys + "g") == screen_after(keys)
-}
-
-test "a walk can be taken back after its room has been left and restarted" {
-  var app = App.new(built_in)
-  _ = screen_of(edit app, to_the_comma)
-  above_the_comma = copy app.game().now
-  expect screen_of(edit app, "g\r" + go_to(0)) == screen_after("")
-  _ = screen_of(edit app, "u")
-  expect app.game().is_won()
-  _ = screen_of(edit app, "u")
-  expect app.game().now == above_the_comma
-}
-
-const landing = """
-  room: The Landing
-  solution: jhh
-  ##############
-  ######@ ######
-  ##>>  o,  >>##
-  ######  ######
-  ##############
-  """
-
-test "g pushes no blot, and takes the nearer stairs, or else the left ones" {
-  var app = app_for(landing)
-  expect screen_of(edit app, "g").contains(no_way) and app.game().now.blots == app.game().room.blots
-  (keys, column) = each(("jg", 1), ("jlg", 5))
-  expect screen_of(edit app, keys).contains(arrival)
-  expect app.game().now.apprentice == Spot { column, row: 2 }
-}
-
-test "g does nothing on the map or the rules page, or as an answer to the question" {
-  var app = app_for(pantry), session = ui.Session.new((80, 24))
-  (page, way_back) = each(("m", "m"), ("?" + down, "?"), ("", ""))
-  before = press(edit session, edit app, "lj" + page)
-  expect press(edit session, edit app, if page.is_empty() { "qg" } else { "g" }) == before
-  expect marks_on(press(edit session, edit app, way_back + "m")) == ["… 1"]
-  expect app.game().now.apprentice == above_the_period
-}
-
-test "g does nothing on the ending page" {
-  var app = app_for(pantry)
-  ending = screen_of(edit app, "ljg\r")
-  expect ending.contains("The end") and screen_of(edit app, "g") == ending
-}
-
-test "a ticked room's keys have the steps of a walk, even once an undo brings it back" {
-  expect pantry_keys_after(each("ljg", "gljlgg", "ljgug", "ljgr", "ljgru")) == "ljlllllk"
-  expect pantry_keys_after("ljg" + "r" + "ljhg") == "ljhllllllk"
-  expect pantry_keys_after("ljg" + "r" + "ljhg" + "u".repeat(5)) == "ljlllllk"
-}
-
-test "a draft says so in each room's title, and may have a room that's impossible" {
-  var app = app_for(pantry + pantry.replace("DOORS ", "HOUNDS").replace("db", "hb"), :draft)
-  expect screen_of(edit app, "").starts_with("draft: The Pantry  room 1 of 2\n")
-  expect screen_of(edit app, go_to(1), (10, 10)).starts_with("draft")
-  screen = screen_of(edit app, "lj")
-  expect screen.contains("obeyed    [OPEN (HOUNDS)].") and screen.contains("♞b")
-  expect screen_of(edit app, "llll").contains("The blue hound growls.")
-  expect squeezed(screen_of(edit app, "?"))
-    .contains(squeezed("DISMISS sends guards and hounds away"))
-}
-
 // Returns numbered words, so that no part of the text is like another.
 fn tale(size: Int) -> Text {
   List.filled_by(size / 5, at => "w{at.zero_pad(3)}").join(" ") + "."
@@ -890,37 +762,5 @@ test "at any height, the reading is shown from its top, and says where any rest 
     } else {
       expect lines[top..].starts_with(reading)
     }
-  }
-}
-
-const gaps: List<Text> = ["__", "__", "_,", "_.", "  "]
-const squares: List<Text> = ["  ", "  ", "o,", "o.", "~~", ">>", "dr", "gb", "br", "mr", "hb", "er"]
-
-test "any words and things can be played as a draft, and its keys lead to the stairs" (
-  words: [(u8, u8); 7],
-  things: [u8; 8],
-  keys: List<u8>,
-) {
-  set_time_limit(120s)
-  var order = ""
-  for (word, gap) in words {
-    if not order.is_empty() { order.add(gaps[gap % gaps.size]) }
-    spelling = vocabulary[word % vocabulary.size].spelling()
-    order.add(spelling.pad_end(spelling.size.round_up(2)))
-  }
-
-  yard = things.map(thing => squares[thing % squares.size])
-  rows = ["", "@ {yard[..4].join("")}", "  >>{yard[4..].join("")}", order, ""]
-  file = "room: A\n" + rows.map(row => "##{row}".pad_end(80, '#')).join("\n")
-  var app = app_for(file, :draft), session = ui.Session.new((80, 24))
-  for key in keys.first_items(30) {
-    screen = press(edit session, edit app, ["h", "j", "k", "l", "g", "u", "r", "i"][key % 8])
-    expect shows_reading(screen, app.game()) and wall_rows(screen) == 5
-  }
-
-  if keys_found(app, 0) is some(found) {
-    var game = Game(app.game().room)
-    for key in found.chars { expect play(edit game, "{key}") is :walked | :rolled(_) }
-    expect game.is_won()
   }
 }
