@@ -6,15 +6,12 @@ import ./helpers {
 }
 import ./room { Blot, Room }
 import ./screens/session {
-  app_for, down, go_to, lines_of, press, question, reading_labels, reading_of, right, screen_after,
+  app_for, down, lines_of, press, question, reading_labels, reading_of, right, screen_after,
   screen_of, shows_reading, squeezed, to_the_comma, up, wall_rows, wrapped_height,
 }
-import ./words { Verb }
 
-test "the reading changes as soon as a blot hatches" {
-  expect screen_after("").contains("obeyed    [OPEN (RED DOORS AND GATES)].")
-  expect screen_after(to_the_comma).contains("obeyed    [OPEN (RED DOORS), AND (GATES)].")
-}
+// For the tests of the rules page.
+pub const handbook_entries = handbook
 
 test "what a step did is told until the next one" {
   expect screen_after(to_the_comma).contains("A comma hatches! Blue gates open.")
@@ -24,15 +21,6 @@ test "what a step did is told until the next one" {
 test "the arrows move as h, j, k and l do" {
   expect screen_after(right.repeat(8) + up + right + down + down + "\x1b[D")
     == screen_after(to_the_comma + "h")
-}
-
-test "nonsense is marked, with its reason" {
-  expect screen_after("", room: 1)
-    .contains("nonsense  LOWER BRIDGES DISMISS GUARDS  orders run together")
-}
-
-test "a command whose condition is false is shown as withheld" {
-  expect screen_after("", room: 3).contains("withheld  [DISMISS (GUARDS) NEVER].")
 }
 
 test "u takes a move back, and r starts the room again" {
@@ -91,65 +79,6 @@ test "the question stays through a resize, and takes just the bottom row at any 
   expect every row in 0..rows - 1 { lines[row] == (page.get(row) else "") }
 }
 
-test "i gives the room's hint" {
-  room = each(0..chambers.size)
-  expect screen_after("i", room).contains(chambers[room].hint)
-}
-
-// Returns the rules page, scrolled to its end, without the title and the keys.
-fn end_of_handbook(edit app: App, size: (Int, Int)) -> Text {
-  var session = ui.Session.new(size)
-  lines = lines_of(press(edit session, edit app, "?" + down.repeat(150)))
-  _ = press(edit session, edit app, "?")
-  squeezed(lines[1..lines.size - 1].join(""))
-}
-
-test "a hint that's cut short on the floor is whole on its own room's rules page" {
-  hint = "Ring the bell with a comma, which frees the other. The period is for the gates."
-  size = (30, 8)
-  var app = App.new(built_in)
-  _ = screen_of(edit app, go_to(12), size)
-  expect end_of_handbook(edit app, size).ends_with(squeezed("will have to work twice."))
-  expect squeezed(screen_of(edit app, "i", size)).contains(squeezed(hint))
-  expect not squeezed(screen_of(edit app, "", (30, 4))).contains(squeezed(hint))
-  _ = screen_of(edit app, "r" + go_to(0) + go_to(12), size)
-  expect end_of_handbook(edit app, size).ends_with(squeezed("twice. Hint {hint}"))
-  _ = screen_of(edit app, go_to(0), size)
-  expect end_of_handbook(edit app, size).ends_with(squeezed("what the servants make of it."))
-}
-
-test "a hint is shown nowhere until it's asked for in its room" {
-  room = each(0..chambers.size)
-  elsewhere = go_to((room + 1) % chambers.size) + "i" + go_to(room)
-  screen = screen_after(elsewhere + "?i?mim" + each("", "?", "m"), size: (80, 50))
-  expect not screen.contains("Hint")
-  expect chambers.all(chamber => not squeezed(screen).contains(squeezed(chamber.hint)))
-}
-
-test "a hint stays on the rules page through undo and restart" {
-  room = each(0..chambers.size)
-  screen = screen_after("li" + each("", "u", "r") + "?", room, size: (80, 50))
-  expect squeezed(screen).contains(squeezed(chambers[room].story + "Hint" + chambers[room].hint))
-}
-
-test "the handbook has the reading and the rules, and moves nothing" {
-  screen = screen_after(to_the_comma + "?")
-  expect screen.contains("[OPEN (RED DOORS), AND (GATES)].") and screen.contains("is in its place.")
-  expect screen_after(to_the_comma + "?j{down}" + each("?", "\x1b")) == screen_after(to_the_comma)
-}
-
-test "the handbook says what each verb does, and what withheld means" {
-  page = squeezed(screen_after("?"))
-  expect Verb.all.all(verb => page.contains(verb.text))
-  expect page.contains(squeezed("DISMISS sends guards and hounds away."))
-  expect page.contains(squeezed("withheld, and does nothing, while its condition isn't met."))
-}
-
-test "in a tiny window, the handbook scrolls to the rest of the reading" {
-  expect not screen_after("?", room: 9, size: (30, 5)).contains("NEVER")
-  expect screen_after("?" + down.repeat(4), room: 9, size: (30, 5)).contains("NEVER")
-}
-
 test "a small window keeps the reading and the apprentice" {
   screen = screen_after(to_the_comma, size: (44, 9))
   expect screen.contains("[OPEN (RED DOORS), AND (GATES)].") and screen.contains("@")
@@ -158,17 +87,6 @@ test "a small window keeps the reading and the apprentice" {
 test "the Throne Room is whole at 80 by 22, when its reading has grown to five rows" {
   screen = screen_after(solutions[12][..74], room: 12, size: (80, 22))
   expect wall_rows(screen) == chambers[12].room.tiles.size
-}
-
-test "the reading runs from the top, as the servants read it" {
-  rows = [
-    "obeyed    [DISMISS (RED GUARDS AND HOUNDS)].",
-    "withheld  [OPEN (DOORS) AND LOWER (BRIDGES) IF BELLS RING].",
-    "nonsense  SUMMON HOUNDS UNLESS GUARDS WATCH OPEN GATES  orders run together",
-  ]
-  screen = screen_after(each("", "?"), room: 12, size: each((80, 24), (79, 24), (80, 21)))
-  expect squeezed(screen).contains(squeezed(rows.join("")))
-  expect screen_after("", room: 12).contains(rows.join("\n"))
 }
 
 // Returns the rows that the floor page needs for its whole reading and its notice, in a window of
@@ -182,20 +100,6 @@ fn rows_needed(app: App, columns: Int, rows: Int) -> Int {
     + reading_of(app.game()).sum(((_, text)) => wrapped_height(text, width - 10))
 }
 
-test "the reading is up to date after every key that finishes a room, and every undo" {
-  set_time_limit(120s)
-  number = each(0..chambers.size)
-  size = each((80, 24), (50, 14))
-  var app = App.new(built_in)
-  app.enter(number)
-  for key in (solutions[number] + "u".repeat(solutions[number].size)).chars {
-    screen = screen_of(edit app, "{key}", size)
-    expect shows_reading(screen, app.game())
-  }
-
-  expect app.game().past.is_empty() and app.game().now.apprentice == chambers[number].room.entrance
-}
-
 test "the room gives up all but one row, or seven in a tall window, before the reading loses any" {
   var app = App.new(built_in)
   app.enter(each(0..chambers.size))
@@ -205,33 +109,6 @@ test "the room gives up all but one row, or seven in a tall window, before the r
   while rows < rows_needed(app, columns, rows) { rows += 1 }
   screen = screen_of(edit app, "", (columns, rows))
   expect shows_reading(screen, app.game()) and screen.contains("@")
-}
-
-test "however narrow the window, the handbook scrolls through the reading, rules, story and hint" {
-  var app = App.new(built_in)
-  app.enter(12)
-  app.page = :handbook
-  rows = reading_of(app.game()) + handbook
-  var page = squeezed(rows.map(((label, text)) => label + text).join("") + app.chamber().story)
-  if each(false, true) {
-    app.give_hint()
-    page.add(squeezed("Hint" + app.chamber().hint))
-  }
-
-  // The title and the keys leave one row for the page.
-  var session = ui.Session.new((each(2, 5, 9, 10, 11, 12, 19, 20, 21, 80), 3)), seen = ""
-  for at in 0..2 * page.size {
-    screen = press(edit session, edit app, if at == 0 { "" } else { down })
-    seen.add(squeezed(screen.lines()[1]))
-    if seen.size >= page.size { break }
-  }
-
-  expect seen == page
-}
-
-test "the handbook has its rules in a window of 10 columns" {
-  expect squeezed(screen_after("?", size: (10, 200)))
-    .contains(squeezed("You can push but not pull."))
 }
 
 // Returns the words and commas in some text, without the brackets or anything else.
@@ -295,12 +172,6 @@ test "no keys crash the game, or hide the apprentice or the reading, in a window
     events = session.active_events()
     if not session.has_quit() { session.send_event(events[choice % events.size]) }
   }
-}
-
-test "i says so if a room has no hint, and the rules page gains nothing" {
-  var app = app_for(pantry.replace("hint: Cut off the NEVER.", each("", "hint: ")))
-  expect screen_of(edit app, "i").contains("This room has no hint.")
-  expect not screen_of(edit app, "?", (80, 50)).contains("Hint")
 }
 
 // Returns numbered words, so that no part of the text is like another.
