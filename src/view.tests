@@ -1,13 +1,8 @@
 // The keys that make moves. The other tests of the screen are in screens/, by topic.
-import ./castle { draft_of }
-import ./castle_file { Chamber }
-import ./helpers {
-  arrangements_of, built_in, chambers, pantry, pantry_story, pantry_with_story, solutions,
-}
-import ./room { Blot, Room }
+import ./helpers { built_in, chambers, pantry, pantry_with_story }
 import ./screens/session {
   app_for, down, lines_of, press, question, reading_labels, reading_of, right, screen_after,
-  screen_of, shows_reading, squeezed, to_the_comma, up, wall_rows, wrapped_height,
+  screen_of, shows_reading, squeezed, tale, to_the_comma, up, wall_rows, wrapped_height,
 }
 
 // For the tests of the rules page.
@@ -84,11 +79,6 @@ test "a small window keeps the reading and the apprentice" {
   expect screen.contains("[OPEN (RED DOORS), AND (GATES)].") and screen.contains("@")
 }
 
-test "the Throne Room is whole at 80 by 22, when its reading has grown to five rows" {
-  screen = screen_after(solutions[12][..74], room: 12, size: (80, 22))
-  expect wall_rows(screen) == chambers[12].room.tiles.size
-}
-
 // Returns the rows that the floor page needs for its whole reading and its notice, in a window of
 // some height. The title and the keys take one each.
 fn rows_needed(app: App, columns: Int, rows: Int) -> Int {
@@ -111,47 +101,6 @@ test "the room gives up all but one row, or seven in a tall window, before the r
   expect shows_reading(screen, app.game()) and screen.contains("@")
 }
 
-// Returns the words and commas in some text, without the brackets or anything else.
-fn wording(text: Str) -> List<u8> { text.bytes.filter(byte => byte is 'A'..='Z' | ',') }
-
-// Returns a draft of one built-in room, with these blots in place of its own.
-fn app_with_blots(number: RoomNumber, blots: [Blot]) -> App {
-  chamber = chambers[number]
-  App.new(draft_of(Chamber { ..chamber, room: Room { ..chamber.room, blots } }))
-}
-
-test "80 by 24 has space for the whole room and the whole reading, however the blots are placed" {
-  set_time_limit(120s)
-  number = each(0..chambers.size)
-  room = chambers[number].room
-  for blots in arrangements_of(room) {
-    var app = app_with_blots(number, blots)
-    screen = screen_of(edit app, "")
-    game = app.game()
-    expect wall_rows(screen) == room.tiles.size
-    expect shows_reading(screen, game)
-    expect reading_of(game).all(((_, text)) => screen.contains(text))
-    expect wording(screen.lines().filter(line => line.contains("▒▒")).join(""))
-      == wording(reading_of(game).map(((_, text)) => text.replace("AND needs", "")).join(""))
-    expect screen.contains("exit") and screen.contains("q quit")
-  }
-}
-
-test "no room scrolls while its story or its legend is shown, however long its reading" {
-  set_time_limit(120s)
-  number = each(0..chambers.size)
-  room = chambers[number].room
-  apps = arrangements_of(room).map(blots => app_with_blots(number, blots))
-  var app =
-    copy apps.max_by(each => reading_of(each.game()).size) else panic("a room has an arrangement")
-  for rows in 0..=30 {
-    screen = screen_of(edit app, "", (80, rows))
-    if screen.contains(chambers[number].story.first_bytes(30)) or screen.contains("exit") {
-      expect wall_rows(screen) == room.tiles.size
-    }
-  }
-}
-
 type BuiltInRoom = Int where 0 <= it < chambers.size
 
 test "no keys crash the game, or hide the apprentice or the reading, in a window of any size" (
@@ -172,89 +121,6 @@ test "no keys crash the game, or hide the apprentice or the reading, in a window
     events = session.active_events()
     if not session.has_quit() { session.send_event(events[choice % events.size]) }
   }
-}
-
-// Returns numbered words, so that no part of the text is like another.
-fn tale(size: Int) -> Text {
-  List.filled_by(size / 5, at => "w{at.zero_pad(3)}").join(" ") + "."
-}
-
-const pantry_legend = "● period  Π door  ▄█ exit"
-
-test "the story is above the room and the legend under it, from 80 by 23 up" {
-  var app = app_for(pantry_with_story)
-  lines = lines_of(screen_of(edit app, "", (80, 23)))
-  expect lines[1] == pantry_story and wall_rows(lines[3..8].join("\n")) == 5
-  expect lines[9].trim() == pantry_legend
-
-  smaller = screen_of(edit app, "", each((80, 22), (79, 24)))
-  expect not smaller.contains("The cook") and not smaller.contains("exit")
-}
-
-test "a wide window has the page in its middle" {
-  var app = app_for(pantry_with_story)
-  lines = lines_of(screen_of(edit app, "", (120, 24)))
-  start = " ".repeat(20) + each("The Pantry", pantry_story, "withheld", "? rules")
-  expect lines.any(line => line.starts_with(start))
-}
-
-test "a long story gives way to the room and its reading, and is whole on the rules page" {
-  story = tale(3_000)
-  var app = app_for(pantry.replace("hint: Cut off the NEVER.", "story: {story}"))
-  screen = screen_of(edit app, "i")
-  expect story.size == 3_000 and screen.contains("w000 w001") and screen.contains("…")
-  expect wall_rows(screen) == 5 and shows_reading(screen, app.game())
-  expect screen.contains("This room has no hint.") and screen.ends_with("q quit")
-
-  var session = ui.Session.new((80, 24)), seen = press(edit session, edit app, "?")
-  for _ in 0..3 { seen.add(press(edit session, edit app, "\x1b[6~")) }
-  expect story.words().all(word => seen.contains(word))
-}
-
-test "a long hint gives way too, and is whole on the rules page" {
-  var app = app_for(pantry.replace("Cut off the NEVER.", tale(3_000)))
-  screen = screen_of(edit app, "i")
-  expect screen.contains("w000 w001") and screen.contains("…") and wall_rows(screen) == 5
-  expect shows_reading(screen, app.game())
-  expect squeezed(screen_of(edit app, "?", (80, 80))).contains(squeezed("Hint {tale(3_000)}"))
-}
-
-test "a story or a hint that fits is whole on the floor, beside the legend" {
-  var app = app_for(pantry.replace("Cut off the NEVER.", "{tale(300)}\nstory: {tale(500)}"))
-  screen = squeezed(screen_of(edit app, "i"))
-  expect screen.contains(squeezed(tale(300))) and screen.contains(squeezed(tale(500)))
-  expect screen.contains("exit") and not screen.contains("…")
-}
-
-test "whatever a room's size, no story, hint or legend takes a row from it or its reading" {
-  set_time_limit(120s)
-  order = "##" + "OPEN__GATES __AND __".repeat(3) + "SHUT__GATES ####\n"
-  wall = "##".repeat(39) + "\n"
-  text = each(tale(200), tale(3_000), "w".repeat(3_000), "長".repeat(2_000))
-  plan = wall + "##@ >>" + wall[6..] + order + wall.repeat(each(1, 14, 15, 16, 17, 27))
-  var app = app_for("room: A\nstory: {text}\nhint: {text}\n{plan}", :draft)
-  if each(false, true) { app.give_hint() }
-  for (columns, rows) in [(80, 24), (80, 23), (81, 30), (79, 24), (40, 20), (120, 50)] {
-    screen = screen_of(edit app, "", (columns, rows))
-    width = min(columns, 80) - 10
-    left = rows - 3 - reading_of(app.game()).sum(((_, row)) => wrapped_height(row, width))
-    expect shows_reading(screen, app.game()) and screen.contains("@")
-    expect wall_rows(screen) == min(app.game().room.tiles.size, left)
-  }
-}
-
-test "a name is whole up to 58 columns, in the title and on the map" {
-  (size, shown) = each((58, "a".repeat(58)), (59, "a".repeat(57) + "…"))
-  var app = app_for(pantry_with_story.replace("The Pantry", "a".repeat(size)))
-  expect screen_of(edit app, "").starts_with("{shown}  room 1 of 1\n")
-  expect screen_of(edit app, "m").contains(" 1  {shown}  @")
-}
-
-test "a long name leaves space for the rest of the title, and for the map's @" {
-  var app = app_for(pantry.replace("The Pantry", tale(500)).repeat(99), :draft)
-  screen = screen_of(edit app, "m\x1b[F\r")
-  expect screen.starts_with("draft: w000") and screen.contains("…  room 99 of 99\n")
-  expect screen_of(edit app, "m").contains("…  @")
 }
 
 const more = "More on the rules page."

@@ -22,7 +22,12 @@ pub const to_the_comma = "llllllllkljj"
 // Returns the keys that go to a room by the map, from any other.
 pub fn go_to(room: RoomNumber) -> Text { "m" + up.repeat(chambers.size) + down.repeat(room) + "\r" }
 
-// Playing.
+// Making a castle, and playing it.
+
+// Returns numbered words, so that no part of the text is like another.
+pub fn tale(size: Int) -> Text {
+  List.filled_by(size / 5, at => "w{at.zero_pad(3)}").join(" ") + "."
+}
 
 pub fn app_for(file: Str, origin: Origin = :file) -> App { App.new(Castle.from_file(file, origin)) }
 
