@@ -1,4 +1,4 @@
-// Quitting, and the question before it. window.tests has its effect on a short window.
+// Quitting, and the question before it. small_window.tests has which row that takes.
 import extra/term_ui as ui
 import /src/app { App }
 import /src/helpers { built_in, pantry_with_story, solutions }

@@ -1,4 +1,4 @@
-// The reading under the room. window.tests has what's shown of one that doesn't fit.
+// The reading under the room. small_window.tests has what's shown of one that doesn't fit.
 import /src/app { App }
 import /src/helpers { built_in, chambers, solutions }
 import ./session { screen_after, screen_of, shows_reading, squeezed, to_the_comma }
