@@ -6,7 +6,7 @@ import ./narration
 
 pub type RoomNumber = Int where 0 <= it < max_rooms
 
-pub type Page = floor | handbook | plan(selected: RoomNumber) | ending
+pub type Page = floor | handbook | map(selected: RoomNumber) | ending
 
 // A room is `begun` while it has no tick, but has a move to take back.
 pub type Progress = untouched | begun | finished

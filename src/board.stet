@@ -72,7 +72,7 @@ pub fn draw(edit frame: Frame, game: Game) {
 fn word_styles(verdict: Verdict) -> List<Style> {
   match verdict {
     :obeyed(passage) => stained(passage, paper)
-    :waiting(passage) => stained(passage, faded_paper)
+    :withheld(passage) => stained(passage, faded_paper)
     :ignored(tokens, _) => List.filled(tokens.count(token => token != :comma), nonsense)
   }
 }

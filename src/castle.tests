@@ -44,7 +44,7 @@ test "no arrangement asks the servants for something that can't be done" {
   room = chambers[each(0..chambers.size)].room
   for blots in arrangements_of(room) {
     for verdict in Game(Room { ..room, blots }).servants().verdicts {
-      :obeyed(passage) | :waiting(passage) = verdict else continue
+      :obeyed(passage) | :withheld(passage) = verdict else continue
       for command in passage.clause.commands {
         expect command.groups.all(
           group => group.nouns.all(noun => clears(command.verb, noun) is not none)

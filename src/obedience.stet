@@ -32,7 +32,7 @@ spec fn with_clauses(
   above = with_clauses(verdicts, order, count - 1, fixtures)
   clause = order[count - 1]
   passage = Passage { clause, is_first: count == 1, is_last: count == order.size }
-  above + [if is_met(clause, above, fixtures) { :obeyed(passage) } else { :waiting(passage) }]
+  above + [if is_met(clause, above, fixtures) { :obeyed(passage) } else { :withheld(passage) }]
 }
 
 spec fn is_met(clause: Clause, above: [Verdict], fixtures: [Fixture]) -> Bool {

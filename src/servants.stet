@@ -11,8 +11,8 @@ pub data Thing { noun: Noun, color: Color }
 // One thing in the room. It's occupied while the apprentice or a blot stands in its place.
 pub data Fixture { thing: Thing, is_occupied: Bool }
 
-// One row of the reading. A clause waits, and isn't obeyed, while its condition is false.
-pub type Verdict = obeyed(Passage) | waiting(Passage) | ignored(List<Token>, Flaw)
+// One row of the reading. A clause is withheld while its condition isn't met.
+pub type Verdict = obeyed(Passage) | withheld(Passage) | ignored(List<Token>, Flaw)
 
 // The servants' state is the reading itself, so what's shown can't differ from what's done.
 pub type Servants { pub readonly verdicts: List<Verdict> = [] }
@@ -35,7 +35,7 @@ pub fn Servants.hear(edit self, sentence: Sentence, fixtures: [Fixture]) {
       invariant @verdicts == with_clauses(old @verdicts, order, at, fixtures)
 
       is_due = @is_due(passage.clause, fixtures)
-      @verdicts.push(if is_due { :obeyed(passage) } else { :waiting(passage) })
+      @verdicts.push(if is_due { :obeyed(passage) } else { :withheld(passage) })
     }
   }
 }

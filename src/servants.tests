@@ -33,7 +33,7 @@ test "a period decides which command is never obeyed" {
   expect cleared("OPEN RED DOORS NEVER. DISMISS BLUE HOUNDS") == "blue hounds"
 }
 
-test "a later order overrules an earlier one, unless it's nonsense or waiting" {
+test "a later order overrules an earlier one, unless it's nonsense or withheld" {
   expect cleared("OPEN DOORS. SHUT BLUE DOORS") == "red doors"
   expect cleared("OPEN DOORS AND SHUT BLUE DOORS") == "red doors"
   expect cleared("SHUT BLUE DOORS. OPEN DOORS") == "red doors, blue doors"
@@ -102,5 +102,5 @@ test "one guard is enough to watch, whatever has become of the others" {
 
 test "each clause and each piece of nonsense gets a verdict, in order" {
   expect after_reading("OPEN DOORS, AND SHUT GATES NEVER. AND").verdicts
-    is [:obeyed(_), :waiting(_), :ignored([:and_word], :no_verb)]
+    is [:obeyed(_), :withheld(_), :ignored([:and_word], :no_verb)]
 }

@@ -77,7 +77,7 @@ pub fn show(edit app: App) {
       match app.page {
         :floor => floor_page(edit app, width, rows)
         :handbook => handbook_page(edit app, width)
-        :plan(selected) => plan_page(edit app, selected)
+        :map(selected) => map_page(edit app, selected)
         :ending => ending_page(edit app)
       }
     })
@@ -122,7 +122,7 @@ fn floor_page(edit app: App, width: Size, height: Size) {
   if ui.is_pressed(:enter) { app.climb_stairs() }
   if ui.is_pressed(:char('i')) { app.give_hint() }
   if ui.is_pressed(:char('?')) { app.page = :handbook }
-  if ui.is_pressed(:char('m')) { app.page = :plan(app.number) }
+  if ui.is_pressed(:char('m')) { app.page = :map(app.number) }
 }
 
 // Some terminals send Backspace as Ctrl-H.
@@ -213,7 +213,7 @@ fn handbook_page(edit app: App, width: Size) {
   if ui.is_pressed(:escape) or ui.is_pressed(:char('?')) { app.page = :floor }
 }
 
-fn plan_page(edit app: App, selected: RoomNumber) {
+fn map_page(edit app: App, selected: RoomNumber) {
   title("The castle", "{app.finished.size} of {app.room_count().with_noun("room")} finished")
   ui.label("")
   chosen: RoomNumber = ui.list("rooms", app.room_count(), selected, number => {
@@ -226,7 +226,7 @@ fn plan_page(edit app: App, selected: RoomNumber) {
 
   key_line([("arrows", "choose"), ("Enter", "go there"), ("Esc", "back"), ("q", "quit")])
 
-  app.page = :plan(chosen)
+  app.page = :map(chosen)
   if ui.is_pressed(:enter) { app.enter(chosen) }
   if ui.is_pressed(:escape) or ui.is_pressed(:char('m')) { app.page = :floor }
 }
@@ -246,7 +246,7 @@ fn ending_page(edit app: App) {
   ui.spacer()
   key_line([("m", "map"), ("q", "quit")])
 
-  if ui.is_pressed(:char('m')) { app.page = :plan(app.number) }
+  if ui.is_pressed(:char('m')) { app.page = :map(app.number) }
 }
 
 fn queens_scene() {
@@ -276,7 +276,7 @@ fn key_line(keys: [(Str, Str)]) {
 fn verdict_row(verdict: Verdict, width: Size) -> LabeledRow {
   (label, color, runs): (Str, tui.Color, List<Run>) = match verdict {
     :obeyed(passage) => ("obeyed", :green, passage_runs(passage))
-    :waiting(passage) => ("withheld", :yellow, passage_runs(passage))
+    :withheld(passage) => ("withheld", :yellow, passage_runs(passage))
     :ignored(tokens, flaw) => (
       "nonsense",
       :magenta,

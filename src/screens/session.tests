@@ -93,7 +93,7 @@ pub fn shows_reading(screen: Str, game: Game) -> Bool {
 pub fn reading_of(game: Game) -> List<(Text, Text)> {
   game.servants().verdicts.map(verdict => match verdict {
     :obeyed(passage) => ("obeyed", bracketed(passage))
-    :waiting(passage) => ("withheld", bracketed(passage))
+    :withheld(passage) => ("withheld", bracketed(passage))
     :ignored(tokens, flaw) => ("nonsense", "{written(tokens)}  {flaw.reason}")
   })
 }
