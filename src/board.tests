@@ -38,7 +38,7 @@ test "a blot or the apprentice is drawn on whatever it stands on" {
   expect squares_of(Game(Room { ..room, entrance: at }))[0][..2] == ["· ", "@ "]
 }
 
-test "a thing is drawn as open just when it can be walked into" {
+test "a thing is drawn as open just when it can be stepped into" {
   (letter, verb, nouns, barred, open) = each(
     ("d", "OPEN", "DOORS ", "Π", "∩"),
     ("g", "OPEN", "GATES ", "#", "∩"),
@@ -48,7 +48,7 @@ test "a thing is drawn as open just when it can be walked into" {
   )
   var game = Game(Room.from_plan("{letter}b@ {letter}r\n{verb}__RED __{nouns}"))
   expect squares_of(game)[0][..3] == ["{barred}b", "@ ", "{open}r"]
-  expect play(edit game, "h") is :barred(_) and play(edit game, "l") == :walked
+  expect play(edit game, "h") is :barred(_) and play(edit game, "l") == :stepped
 }
 
 // Checks that the words are where the plan has them, and that the blots drawn are the room's own.

@@ -9,7 +9,7 @@ pub fn draft_of(chamber: Chamber) -> Castle { Castle { origin: :draft, chambers:
 test "every room can be finished" {
   at = each(0..chambers.size)
   var game = Game(chambers[at].room)
-  expect play(edit game, solutions[at]) == :walked and game.is_won()
+  expect play(edit game, solutions[at]) == :stepped and game.is_won()
 }
 
 test "no room can be finished without rolling a blot" {

@@ -223,7 +223,7 @@ fn obstacle(outcome: Outcome) -> Text {
     :stuck(tile) => "the blot is stopped by {named(tile)}"
     :crowded => "the blot is stopped by another blot"
     :already_left => "the stairs have already been reached"
-    :walked | :rolled(_) => panic("this step wasn't refused")
+    :stepped | :rolled(_) => panic("this step wasn't refused")
   }
 }
 

@@ -1,9 +1,9 @@
-// Play in one room: walking, rolling blots, and taking moves back.
+// Play in one room: steps, which may roll a blot, walks to the stairs, and taking moves back.
 part arrangement, trials, walks
 
 import ./room { Blot, Printed, Room, Spot, Tile }
 import ./sentences { Mark, Marked, Sentence, cut_at_periods, sentences_of }
-import ./servants { Fixture, Servants, Verdict, leave_clear, verdicts_on }
+import ./servants { Fixture, Servants, Verdict, leave_cleared, verdicts_on }
 import ./words { Token }
 
 pub table Direction | across: Int | down: Int | key: Char {
@@ -23,21 +23,21 @@ pub fn next_to(spot: Spot, direction: Direction) -> Spot {
 pub data Position { apprentice: Spot, blots: List<Blot> }
 
 // What came of a step. `barred` has what stopped the apprentice, and `stuck` what stopped a blot.
-pub type Outcome = walked | rolled(Blot) | barred(Tile) | stuck(Tile) | crowded | already_left
+pub type Outcome = stepped | rolled(Blot) | barred(Tile) | stuck(Tile) | crowded | already_left
 
 pub type Game {
   pub readonly room: Room,
   pub readonly now: Position,
   pub readonly past: List<Position>,
 }
-  claim is_sound(@room, start_of(@room)) and is_sound(@room, @now)
-  claim every earlier in @past { is_sound(@room, earlier) }
+  claim is_legal(@room, start_of(@room)) and is_legal(@room, @now)
+  claim every earlier in @past { is_legal(@room, earlier) }
 
   // Words never move, and nor do walls.
   claim every method { identical(@room, old @room) }
 
 // What's true of a position after any moves at all.
-fn is_sound(room: Room, position: Position) -> Bool {
+fn is_legal(room: Room, position: Position) -> Bool {
   blots = position.blots
   has_same_blots = blots.size == room.blots.size
     and every i in 0..blots.size { blots[i].mark == room.blots[i].mark }
@@ -54,7 +54,7 @@ fn is_sound(room: Room, position: Position) -> Bool {
 fn is_ground(tile: Tile) -> Bool { tile is not :wall | :moat | :letters(_) }
 
 pub fn Game.new(room: Room) -> Game {
-  require is_sound(room, start_of(room))
+  require is_legal(room, start_of(room))
   claim identical(result.room, room) and result.past.is_empty()
   claim result.now.apprentice == room.entrance and result.now.blots == room.blots
 
@@ -149,10 +149,10 @@ pub fn Game.fixtures(self) -> List<(Spot, Fixture)> {
   fixtures
 }
 
-// Walks one square, and rolls a blot that's there one square farther.
+// Steps one square, and rolls a blot that's there one square farther.
 pub fn Game.step(edit self, direction: Direction) -> Outcome {
   // A step moves the apprentice one square and is remembered, or else it changes nothing.
-  claim if result is :walked | :rolled(_) {
+  claim if result is :stepped | :rolled(_) {
     @now.apprentice == next_to(old @now.apprentice, direction) and @past == old @past + [old @now]
   } else {
     identical(self, old self)
@@ -163,7 +163,7 @@ pub fn Game.step(edit self, direction: Direction) -> Outcome {
   spec verdicts = (old self).servants().verdicts
   spec first = next_to(old @now.apprentice, direction)
   spec second = next_to(first, direction)
-  claim (result is :walked) == (not has_left and is_free(first, old self, verdicts))
+  claim (result is :stepped) == (not has_left and is_free(first, old self, verdicts))
   claim (result is :rolled(_))
     == (not has_left
       and (old @now.blots).any(blot => blot.at == first)
@@ -191,7 +191,7 @@ pub fn Game.step(edit self, direction: Direction) -> Outcome {
     tile = @room.tile_at(ahead)
     if not @can_enter(tile) { return :barred(tile) }
     @move_to(Position { ..@now, apprentice: ahead })
-    return :walked
+    return :stepped
   }
 
   beyond = next_to(ahead, direction)
@@ -207,7 +207,7 @@ pub fn Game.step(edit self, direction: Direction) -> Outcome {
 spec fn is_free(spot: Spot, game: Game, verdicts: [Verdict]) -> Bool {
   if is_taken(game.now, spot) { return false }
   :thing(thing) = game.room.tile_at(spot) else return is_ground(game.room.tile_at(spot))
-  thing.noun == :bells or leave_clear(verdicts, thing)
+  thing.noun == :bells or leave_cleared(verdicts, thing)
 }
 
 spec fn is_taken(position: Position, spot: Spot) -> Bool {
@@ -288,7 +288,7 @@ fn looks_like_start(room: Room, position: Position) -> Bool {
 }
 
 fn Game.move_to(edit self, take next: Position) {
-  proved require is_sound(@room, next)
+  proved require is_legal(@room, next)
 
   @past.push(replace(edit @now, next))
 }

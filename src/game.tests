@@ -35,7 +35,7 @@ test "a blot rolls over the floor, but is never lost" {
 
 test "an order holds from when its mark is rolled in until it's rolled out" {
   expect outcome_of(hall, "h") == :barred(blue_door)
-  expect outcome_of(hall, "jkh") == :walked
+  expect outcome_of(hall, "jkh") == :stepped
   expect outcome_of(hall, "jjkkh") == :barred(blue_door)
 }
 
@@ -60,7 +60,7 @@ test "whatever has been cleared lets both the apprentice and a blot through" {
   orders =
     "OPEN__DOORS __AND __GATES __AND __LOWER __BRIDGES __AND __DISMISS __GUARDS__AND __HOUNDS"
   thing = each("d", "g", "b", "m", "h", "e") + each("r", "b")
-  expect outcome_of("{orders}\n@ {thing}", "l") == :walked
+  expect outcome_of("{orders}\n@ {thing}", "l") == :stepped
   expect outcome_of("{orders}\n@ o,{thing}", "l") is :rolled(_)
 }
 
@@ -88,15 +88,15 @@ test "a door is held open by whatever stands in it" {
 
 test "the apprentice can ring a bell, and step from it onto a bridge" {
   orders = "LOWER __BRIDGES __IF__BELLS __RING\n"
-  expect outcome_of(orders + "@ erbr", "ll") == :walked
+  expect outcome_of(orders + "@ erbr", "ll") == :stepped
   expect outcome_of(orders + "@ er  br", "lll") is :barred(_)
-  expect outcome_of(orders + "br@ o,er", "lhh") == :walked
+  expect outcome_of(orders + "br@ o,er", "lhh") == :stepped
 }
 
 test "undo retraces every move, and a restart too" (directions: List<Direction>) {
   var game = game_in(hall), seen: List<Position> = [game.now]
   for direction in directions {
-    if game.step(direction) is :walked | :rolled(_) { seen.push(game.now) }
+    if game.step(direction) is :stepped | :rolled(_) { seen.push(game.now) }
     expect seen.last() == game.now
   }
 
@@ -147,7 +147,7 @@ test "among any things, a way on foot is found just when there is one" (choices:
   expect (found is not none) == is_open(room)
   if found is some(way) {
     var game = Game(room)
-    for direction in way { expect game.step(direction) == :walked }
+    for direction in way { expect game.step(direction) == :stepped }
     expect game.is_won()
   }
 }
@@ -203,7 +203,7 @@ test "after any steps among any things, a walk does as the slow model says, in o
 
       steps = walker.steps_since_start()
       var again = Game(game.room)
-      for step in steps { expect again.step(step) is :walked | :rolled(_) }
+      for step in steps { expect again.step(step) is :stepped | :rolled(_) }
       expect again.now == walker.now and steps.size <= game.past.size + distance
     } else {
       expect walker.now == game.now and walker.past == game.past

@@ -56,13 +56,13 @@ fn can_walk_out(edit game: Game, edit seen: Set<Spot>) -> Bool {
   seen.add(game.now.apprentice)
   for direction in Direction.all {
     outcome = game.step(direction)
-    if outcome is :walked
+    if outcome is :stepped
         and not seen.has(game.now.apprentice)
         and can_walk_out(edit game, edit seen) {
       return true
     }
 
-    if outcome is :walked | :rolled(_) { _ = game.undo() }
+    if outcome is :stepped | :rolled(_) { _ = game.undo() }
   }
 
   false
@@ -79,8 +79,8 @@ fn wander(edit game: Game, distance: Int, edit fewest: Map<Spot, Int>) {
   fewest[game.now.apprentice] = distance
   for direction in Direction.all {
     outcome = game.step(direction)
-    if outcome is :walked { wander(edit game, distance + 1, edit fewest) }
-    if outcome is :walked | :rolled(_) { _ = game.undo() }
+    if outcome is :stepped { wander(edit game, distance + 1, edit fewest) }
+    if outcome is :stepped | :rolled(_) { _ = game.undo() }
   }
 }
 

@@ -27,7 +27,7 @@ pub fn active_things(game: Game) -> List<(Spot, Thing)> {
   })
 }
 
-// `before` is what `active_things` returned before the step. A plain walk gets no comment.
+// `before` is what `active_things` returned before the step. A plain step gets no comment.
 pub fn narrate(outcome: Outcome, game: Game, before: [(Spot, Thing)]) -> Text {
   var told = List<Text>()
   match outcome {
@@ -40,7 +40,7 @@ pub fn narrate(outcome: Outcome, game: Game, before: [(Spot, Thing)]) -> Text {
     } else if game.room.tile_at(game.now.apprentice) is :gap {
       told.push("The {blot.mark.name} curls up.")
     }
-    :walked | :already_left => {}
+    :stepped | :already_left => {}
   }
 
   now = active_things(game)

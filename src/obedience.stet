@@ -56,24 +56,24 @@ spec fn is_doing(fixture: Fixture, activity: Activity, above: [Verdict]) -> Bool
     :ring => fixture.thing.noun == :bells and fixture.is_occupied
     :watch => fixture.thing.noun == :guards
       and not fixture.is_occupied
-      and not leave_clear(above, fixture.thing)
+      and not leave_cleared(above, fixture.thing)
   }
 }
 
 // Whether these rows of a reading leave such things out of the way. They are if some command that's
 // obeyed sends them away, and no later one brings them back.
-pub spec fn leave_clear(verdicts: [Verdict], thing: Thing) -> Bool {
+pub spec fn leave_cleared(verdicts: [Verdict], thing: Thing) -> Bool {
   last = verdicts.last() else return false
-  was_clear = leave_clear(verdicts[..verdicts.size - 1], thing)
-  :obeyed(passage) = last else return was_clear
-  is_clear_after(passage.clause.commands, thing, was_clear)
+  was_cleared = leave_cleared(verdicts[..verdicts.size - 1], thing)
+  :obeyed(passage) = last else return was_cleared
+  is_cleared_after(passage.clause.commands, thing, was_cleared)
 }
 
-spec fn is_clear_after(commands: [Command], thing: Thing, was_clear: Bool) -> Bool {
-  last = commands.last() else return was_clear
+spec fn is_cleared_after(commands: [Command], thing: Thing, was_cleared: Bool) -> Bool {
+  last = commands.last() else return was_cleared
   if is_about(last, thing) and sends_away(last.verb, thing.noun) { return true }
   if is_about(last, thing) and brings_back(last.verb, thing.noun) { return false }
-  is_clear_after(commands[..commands.size - 1], thing, was_clear)
+  is_cleared_after(commands[..commands.size - 1], thing, was_cleared)
 }
 
 // A color describes the nouns of its own group, and no others.
@@ -107,23 +107,23 @@ spec fn brings_back(verb: Verb, noun: Noun) -> Bool {
 
 proof fn last_ruling_wins(verdicts: [Verdict], thing: Thing) {
   claim (verdicts.filter_map(verdict => ruling(verdict, thing)).last() == true)
-    == leave_clear(verdicts, thing)
+    == leave_cleared(verdicts, thing)
 
   if verdicts.last() is some(last) {
     earlier = verdicts[..verdicts.size - 1]
     last_ruling_wins(earlier, thing)
     if last is :obeyed(passage) {
-      last_effect_wins(passage.clause.commands, thing, leave_clear(earlier, thing))
+      last_effect_wins(passage.clause.commands, thing, leave_cleared(earlier, thing))
     }
   }
 }
 
-proof fn last_effect_wins(commands: [Command], thing: Thing, was_clear: Bool) {
-  claim (commands.filter_map(command => effect(command, thing)).last() else was_clear)
-    == is_clear_after(commands, thing, was_clear)
+proof fn last_effect_wins(commands: [Command], thing: Thing, was_cleared: Bool) {
+  claim (commands.filter_map(command => effect(command, thing)).last() else was_cleared)
+    == is_cleared_after(commands, thing, was_cleared)
 
   if commands.last() is some(last) {
     earlier = commands[..commands.size - 1]
-    last_effect_wins(earlier, thing, was_clear)
+    last_effect_wins(earlier, thing, was_cleared)
   }
 }

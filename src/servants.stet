@@ -43,7 +43,7 @@ pub fn Servants.hear(edit self, sentence: Sentence, fixtures: [Fixture]) {
 // Returns whether such things have been ordered out of the way. The last order about them wins, and
 // with none they bar the way.
 pub fn Servants.have_cleared(self, thing: Thing) -> Bool {
-  claim result == leave_clear(@verdicts, thing)
+  claim result == leave_cleared(@verdicts, thing)
 
   proof last_ruling_wins(@verdicts, thing)
   @verdicts.filter_map(verdict => ruling(verdict, thing)).last() == true

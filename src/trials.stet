@@ -15,7 +15,7 @@ pub fn shortfall_of(room: Room, steps: [Direction]) -> Shortfall? {
       and identical(played, game)
 
     outcome = game.step(direction)
-    if outcome is not :walked | :rolled(_) { return :refused(at + 1, outcome) }
+    if outcome is not :stepped | :rolled(_) { return :refused(at + 1, outcome) }
   }
 
   if game.is_won() { none } else { :stairs_not_reached }
@@ -54,11 +54,11 @@ spec fn after_steps(start: Game, steps: [Direction], may_roll: Bool) -> Game? {
 // These two are ordinary code with an optional result, so that a proof needn't show that they
 // return.
 fn new_game(room: Room) -> Game? {
-  if is_sound(room, start_of(room)) { Game(room) } else { none }
+  if is_legal(room, start_of(room)) { Game(room) } else { none }
 }
 
 fn after_one(game: Game, direction: Direction, may_roll: Bool) -> Game? {
   var next = copy game
   outcome = next.step(direction)
-  if outcome is :walked or (may_roll and outcome is :rolled(_)) { next } else { none }
+  if outcome is :stepped or (may_roll and outcome is :rolled(_)) { next } else { none }
 }

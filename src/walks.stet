@@ -1,7 +1,6 @@
-// The search for a way to the stairs that moves no blot.
+// The search for a walk: a way to the stairs by plain steps, which are those that roll no blot.
 part of game
 
-// A way to the stairs, and the square where it ends.
 data Walk { steps: List<Direction>, end: Spot }
 
 // The squares that have been reached, and how.
@@ -40,7 +39,7 @@ fn Game.shortest_walks(self) -> List<Walk> {
   ways[@now.apprentice] = []
   spec var distance = 0
   while not ring.is_empty() {
-    invariant identical(scout.room, @room) and are_sound(self, ways, distance)
+    invariant identical(scout.room, @room) and are_ways_within(self, ways, distance)
     invariant is_ring(ring, ways, distance)
     invariant every spot, _ in ways { ring.has(spot) or is_explored(self, spot, ways) }
 
@@ -59,14 +58,14 @@ fn Game.shortest_walks(self) -> List<Walk> {
 
     var next_ring = List<Spot>()
     for done, spot in ring {
-      invariant identical(scout.room, @room) and are_sound(self, ways, distance + 1)
+      invariant identical(scout.room, @room) and are_ways_within(self, ways, distance + 1)
       invariant is_ring(ring, ways, distance) and is_ring(next_ring, ways, distance + 1)
       invariant every other, _ in ways {
         ring[done..].has(other) or next_ring.has(other) or is_explored(self, other, ways)
       }
 
       for tried, direction in Direction.all {
-        invariant identical(scout.room, @room) and are_sound(self, ways, distance + 1)
+        invariant identical(scout.room, @room) and are_ways_within(self, ways, distance + 1)
         invariant is_ring(ring, ways, distance) and is_ring(next_ring, ways, distance + 1)
         invariant every other, _ in ways {
           ring[done..].has(other) or next_ring.has(other) or is_explored(self, other, ways)
@@ -101,14 +100,14 @@ fn way_to(spot: Spot, ways: Ways) -> List<Direction> {
 fn Game.can_walk_from(edit self, spot: Spot, direction: Direction, start: Game) -> Bool {
   proved require identical(@room, start.room) and can_stand(start, spot)
   claim if result {
-    is_clear(start, spot, direction) and can_stand(start, next_to(spot, direction))
+    is_plain_step(start, spot, direction) and can_stand(start, next_to(spot, direction))
   } else {
     is_blocked(start, spot, direction)
   }
 
   @now = Position { apprentice: spot, blots: start.now.blots }
   @past.clear()
-  @step(direction) is :walked
+  @step(direction) is :stepped
 }
 
 // What the search is meant to find, in terms of the steps that a player takes.
@@ -144,15 +143,15 @@ spec fn leads_to(start: Game, steps: [Direction], end: Spot) -> Bool {
 spec fn end_of(start: Game, steps: [Direction]) -> Spot? {
   last = steps.last() else return start.now.apprentice
   spot = try end_of(start, steps[..steps.size - 1])
-  if is_clear(start, spot, last) { next_to(spot, last) } else { none }
+  if is_plain_step(start, spot, last) { next_to(spot, last) } else { none }
 }
 
-spec fn is_clear(start: Game, spot: Spot, direction: Direction) -> Bool {
+spec fn is_plain_step(start: Game, spot: Spot, direction: Direction) -> Bool {
   opaque
 
   every game: Game {
     if stands_on(game, spot, start) and outcome_of_step(game, direction) is some(outcome) {
-      outcome is :walked
+      outcome is :stepped
     }
   }
 }
@@ -175,7 +174,7 @@ spec fn stands_on(game: Game, spot: Spot, start: Game) -> Bool {
 
 // The rest are only steps toward the claims of `shortest_walks`.
 
-spec fn are_sound(start: Game, ways: Ways, max_steps: Int) -> Bool {
+spec fn are_ways_within(start: Game, ways: Ways, max_steps: Int) -> Bool {
   is_ring([start.now.apprentice], ways, 0)
     and every spot, way in ways { leads_to(start, way, spot) and way.size <= max_steps }
 }

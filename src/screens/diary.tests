@@ -9,7 +9,7 @@ import ./session { go_to, keys_found, marks_on, press }
 type EarlyRoom = Int where 0 <= it < 3
 
 type Deed =
-  | walk(Direction)
+  | step(Direction)
   | solve
   | nearly_solve
   | to_stairs
@@ -92,7 +92,7 @@ fn Diary.note_stairs(edit self) {
 // Follows a deed in the model, and returns the keys that do it in the game.
 fn Diary.follow(edit self, deed: Deed) -> Text {
   match deed {
-    :walk(direction) => {
+    :step(direction) => {
       key = ["k", "j", "h", "l"][Int(direction)]
       @write(key)
       key

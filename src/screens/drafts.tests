@@ -69,7 +69,7 @@ test "any words and things can be played as a draft, and its keys lead to the st
 
   if keys_found(app, 0) is some(found) {
     var game = Game(app.game().room)
-    for key in found.chars { expect play(edit game, "{key}") is :walked | :rolled(_) }
+    for key in found.chars { expect play(edit game, "{key}") is :stepped | :rolled(_) }
     expect game.is_won()
   }
 }

@@ -25,7 +25,7 @@ test "with no clear way, g says so, and is no move" {
   expect screen_after("gu").contains("There's nothing to take back.") and quits_after("gq")
 }
 
-test "g finishes a room that's been solved, just as walking does" {
+test "g finishes a room that's been solved, just as its steps do" {
   keys = to_the_comma + "g"
   expect screen_after(keys) == screen_after(solutions[0])
   expect screen_after(keys).contains(arrival) and screen_after(keys).contains("DOORS , AND")
