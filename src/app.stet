@@ -1,7 +1,7 @@
 // The player's way through the castle. This module knows nothing about the screen.
 import ./castle { Castle }
 import ./castle_file { Chamber, max_rooms }
-import ./game { Direction, Game, Position, is_finished_by, shortfall_of }
+import ./game { Direction, Game, Position, after_step, is_finished_by, shortfall_of }
 import ./narration
 
 pub type RoomNumber = Int where 0 <= it < max_rooms
@@ -89,18 +89,12 @@ pub fn App.progress_in(self, number: RoomNumber) -> Progress {
 }
 
 pub fn App.step(edit self, direction: Direction) {
-  claim identical(@game(), after_step(old @game(), direction))
+  claim after_step(old @game(), direction) is some((next, _)) and identical(@game(), next)
   claim if @game().is_won() { @finished.has(@number) }
 
   before = narration.active_things(@game())
   outcome = @games[@number].edit_value(game => game.step(direction))
   if @game().is_won() { @tick_off() } else { @notice = narration.narrate(outcome, @game(), before) }
-}
-
-spec fn after_step(game: Game, direction: Direction) -> Game {
-  var next = copy game
-  _ = next.step(direction)
-  next
 }
 
 pub fn App.walk_to_stairs(edit self) {

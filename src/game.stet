@@ -204,6 +204,14 @@ pub fn Game.step(edit self, direction: Direction) -> Outcome {
   :rolled(@now.blots[index])
 }
 
+// This is how claims speak of a step. It's never none, but as ordinary code with an optional
+// result, it spares a proof from showing that it returns.
+pub fn after_step(game: Game, direction: Direction) -> (Game, Outcome)? {
+  var next = copy game
+  outcome = next.step(direction)
+  (next, outcome)
+}
+
 spec fn is_free(spot: Spot, game: Game, verdicts: [Verdict]) -> Bool {
   if is_taken(game.now, spot) { return false }
   :thing(thing) = game.room.tile_at(spot) else return is_ground(game.room.tile_at(spot))

@@ -48,17 +48,11 @@ pub spec fn is_finished_by(room: Room, steps: [Direction], may_roll: Bool) -> Bo
 // It's none if a step is refused, or rolls a blot when it may not.
 spec fn after_steps(start: Game, steps: [Direction], may_roll: Bool) -> Game? {
   last = steps.last() else return start
-  after_one(try after_steps(start, steps[..steps.size - 1], may_roll), last, may_roll)
+  (game, outcome) = try after_step(try after_steps(start, steps[..steps.size - 1], may_roll), last)
+  if outcome is :stepped or (may_roll and outcome is :rolled(_)) { game } else { none }
 }
 
-// These two are ordinary code with an optional result, so that a proof needn't show that they
-// return.
+// This is ordinary code with an optional result, so that a proof needn't show that it returns.
 fn new_game(room: Room) -> Game? {
   if is_legal(room, start_of(room)) { Game(room) } else { none }
-}
-
-fn after_one(game: Game, direction: Direction, may_roll: Bool) -> Game? {
-  var next = copy game
-  outcome = next.step(direction)
-  if outcome is :stepped or (may_roll and outcome is :rolled(_)) { next } else { none }
 }

@@ -150,16 +150,10 @@ spec fn is_plain_step(start: Game, spot: Spot, direction: Direction) -> Bool {
   opaque
 
   every game: Game {
-    if stands_on(game, spot, start) and outcome_of_step(game, direction) is some(outcome) {
+    if stands_on(game, spot, start) and after_step(game, direction) is some((_, outcome)) {
       outcome is :stepped
     }
   }
-}
-
-// This is ordinary code with an optional result, so that a proof needn't show that it returns.
-fn outcome_of_step(game: Game, direction: Direction) -> Outcome? {
-  var next = copy game
-  next.step(direction)
 }
 
 spec fn can_stand(start: Game, spot: Spot) -> Bool {
@@ -199,7 +193,9 @@ spec fn is_blocked(start: Game, spot: Spot, direction: Direction) -> Bool {
   opaque
 
   every game: Game {
-    if stands_on(game, spot, start) { after_one(game, direction, may_roll: false) is none }
+    if stands_on(game, spot, start) and after_step(game, direction) is some((_, outcome)) {
+      outcome is not :stepped
+    }
   }
 }
 
