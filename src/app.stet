@@ -1,7 +1,7 @@
 // The player's way through the castle. This module knows nothing about the screen.
 import ./castle { Castle }
 import ./castle_file { Chamber, max_rooms }
-import ./game { Direction, Game, Position, after_step, is_finished_by, shortfall_of }
+import ./game { Direction, Game, Position, after_step, is_finished_by, is_restart_of, shortfall_of }
 import ./narration
 
 pub type RoomNumber = Int where 0 <= it < max_rooms
@@ -137,10 +137,7 @@ pub fn App.undo(edit self) {
 }
 
 pub fn App.restart(edit self) {
-  // The room is as it started, and the position before that is the one that an undo puts back.
-  claim @game().now.apprentice == @game().room.entrance and @game().now.blots == @game().room.blots
-  claim @game().past
-    == old @game().past + if @game().now == old @game().now { [] } else { [old @game().now] }
+  claim is_restart_of(@game(), old @game())
 
   @games[@number].edit_value(game => game.restart())
   @notice = "Everything is back where it started."
@@ -173,13 +170,7 @@ pub fn App.enter(edit self, number: RoomNumber) {
 
   spec left = old @games[number].value
   claim @number == number
-  claim if left.is_won() {
-    @game().now.apprentice == left.room.entrance
-      and @game().now.blots == left.room.blots
-      and @game().past == left.past + if @game().now == left.now { [] } else { [left.now] }
-  } else {
-    identical(@game(), left)
-  }
+  claim if left.is_won() { is_restart_of(@game(), left) } else { identical(@game(), left) }
 
   @page = :floor
   if number == @number and not @game().is_won() { return }

@@ -263,11 +263,17 @@ pub fn Game.undo(edit self) -> Bool {
 
 // Puts everything back where it started. This is a move too, so it can be taken back.
 pub fn Game.restart(edit self) {
-  claim @now.apprentice == @room.entrance and @now.blots == @room.blots
-  claim @past == if @now == old @now { old @past } else { old @past + [old @now] }
+  claim is_restart_of(self, old self)
 
   start = start_of(@room)
   if @now != start { @move_to(start) }
+}
+
+// The room is as it started. If that's a change, an undo puts back the position from before it.
+pub spec fn is_restart_of(game: Game, earlier: Game) -> Bool {
+  game.now.apprentice == earlier.room.entrance
+    and game.now.blots == earlier.room.blots
+    and game.past == earlier.past + if game.now == earlier.now { [] } else { [earlier.now] }
 }
 
 // Returns the steps that led here from when everything last stood as at the start.
