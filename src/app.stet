@@ -94,7 +94,11 @@ pub fn App.step(edit self, direction: Direction) {
 
   before = narration.active_things(@game())
   outcome = @games[@number].edit_value(game => game.step(direction))
-  if @game().is_won() { @tick_off() } else { @notice = narration.narrate(outcome, @game(), before) }
+  if @game().is_won() {
+    @reach_stairs()
+  } else {
+    @notice = narration.narrate(outcome, @game(), before)
+  }
 }
 
 pub fn App.walk_to_stairs(edit self) {
@@ -104,7 +108,7 @@ pub fn App.walk_to_stairs(edit self) {
 
   if @game().is_won() { return }
   if @games[@number].edit_value(game => game.walk_to_stairs()) {
-    @tick_off()
+    @reach_stairs()
   } else {
     @notice = "There's no clear way to the stairs."
   }
@@ -116,11 +120,18 @@ spec fn after_walk(game: Game) -> Game {
   next
 }
 
+fn App.reach_stairs(edit self) {
+  proved require @game().is_won()
+
+  @tick_off()
+  @notice = "You reach the stairs! Press Enter to go on."
+}
+
+// Ticks the room off, with the steps that led to its stairs this time.
 fn App.tick_off(edit self) {
   proved require @game().is_won()
 
   @finished[@number] = @game().steps_since_start()
-  @notice = "You reach the stairs! Press Enter to go on."
 }
 
 pub fn App.undo(edit self) {
@@ -132,8 +143,11 @@ pub fn App.undo(edit self) {
   }
 
   was_undone = @games[@number].edit_value(game => game.undo())
-  if @game().is_won() { @finished[@number] = @game().steps_since_start() }
   @notice = if was_undone { "" } else { "There's nothing to take back." }
+
+  // Undoing a restart can lead back to the stairs. The room may have been finished another way
+  // since, but a draft prints the steps that led to where the apprentice last stood on them.
+  if @game().is_won() { @tick_off() }
 }
 
 pub fn App.restart(edit self) {
