@@ -74,7 +74,7 @@ fn Game.shortest_walks(self) -> List<Walk> {
         invariant every earlier in Direction.all[..tried] { is_tried(self, spot, earlier, ways) }
 
         next = next_to(spot, direction)
-        if not ways.has(next) and scout.can_walk_from(spot, direction, self) {
+        if not ways.has(next) and send_scout(edit scout, spot, direction, self) is :stepped {
           ways[next] = way_to(spot, ways) + [direction]
           next_ring.push(next)
         }
@@ -96,18 +96,19 @@ fn way_to(spot: Spot, ways: Ways) -> List<Direction> {
   ways.get(spot) else panic("a square is in a ring only once it has a way")
 }
 
-// Tries a step with the apprentice put on a square, and the blots where they are in `start`.
-fn Game.can_walk_from(edit self, spot: Spot, direction: Direction, start: Game) -> Bool {
-  proved require identical(@room, start.room) and can_stand(start, spot)
-  claim if result {
+// Puts the scout on a square, with the blots where they are in `start`, and has it take a step. The
+// scout is a spare game that's used again and again, so that the room is copied only once.
+fn send_scout(edit scout: Game, spot: Spot, direction: Direction, start: Game) -> Outcome {
+  proved require identical(scout.room, start.room) and can_stand(start, spot)
+  claim if result is :stepped {
     is_plain_step(start, spot, direction) and can_stand(start, next_to(spot, direction))
   } else {
     is_blocked(start, spot, direction)
   }
 
-  @now = Position { apprentice: spot, blots: start.now.blots }
-  @past.clear()
-  @step(direction) is :stepped
+  scout.now = Position { apprentice: spot, blots: start.now.blots }
+  scout.past.clear()
+  scout.step(direction)
 }
 
 // What the search is meant to find, in terms of the steps that a player takes.
