@@ -23,6 +23,11 @@ data Line { number: Int, text: Str }
 
 type Label = room | story | hint | solution
 
+// What follows a label, and the line that it's on.
+data Field { value: Str, line: Line }
+
+type Fields = Map<Label, Field>
+
 // A draft's rooms only have to be well formed. Any others have to pass both trials too.
 pub fn read_chambers(contents: [u8], is_draft: Bool) -> List<Chamber> {
   claim if succeeds { 1 <= result.size <= max_rooms }
@@ -104,45 +109,55 @@ fn read_chamber(lines: [Line], is_draft: Bool) -> Chamber {
   claim if succeeds and not is_draft { passes_trials(result.room, result.solution) }
 
   heading = lines[0]
-  var values = Map<Label, Text>(), plan = Plan()
-  for at, line in lines {
-    if line.text.chars.first_where(char => char.is_unsafe_to_print()) is some(char) {
-      fail line.fault("this line has a control character, U+{Int(char).hex(4).upper_ascii()}")
-    }
-
-    if line.text.starts_with("#") {
-      add_row(edit plan, line, is_last: at == lines.size - 1)
-      continue
-    }
-
-    label = line.label() else fail line.fault(
-      "expected \"story:\", \"hint:\", \"solution:\" or a row that begins with #"
-    )
-    if values.has(label) {
-      fail line.fault("this is the room's second \"{label.name}:\" line")
-    }
-
-    if not plan.tiles.is_empty() {
-      fail line.fault("\"{label.name}:\" has to come before the plan")
-    }
-
-    values[label] = line.value(label)
-    if values.get(:room) == "" { fail line.fault("the room has no name") }
-  }
-
-  if plan.tiles.is_empty() { fail heading.fault("the room has no plan") }
-  room = plan.into_room() catch flaw { fail heading.fault(explain(flaw)) }
-  if not room.tiles.any(row => row.has(:stairs)) {
-    fail heading.fault("the plan has no stairs, >>")
-  }
-
+  (fields, plan) = read_lines(lines)
+  room = finish_plan(plan, heading)
   Chamber {
-    name: values.get(:room) else panic("the first line gave the name"),
-    story: values.get(:story) else "",
-    hint: values.get(:hint) else "",
-    solution: if is_draft { [] } else { tried_solution(room, lines) },
+    name: fields.get(:room)?.value else panic("the first line gave the name"),
+    story: fields.get(:story)?.value else "",
+    hint: fields.get(:hint)?.value else "",
+    solution: if is_draft { [] } else { tried_solution(room, fields.get(:solution), heading) },
     room,
   }
+}
+
+// Fails at the earliest of a room's lines that's wrong by itself.
+fn read_lines(lines: [Line]) -> (Fields, Plan) {
+  var fields = Fields(), plan = Plan()
+  for at, line in lines {
+    check_characters(line)
+    if line.text.starts_with("#") {
+      add_row(edit plan, line, is_last: at == lines.size - 1)
+    } else {
+      add_field(edit fields, line, has_plan_begun: not plan.tiles.is_empty())
+    }
+  }
+
+  (fields, plan)
+}
+
+fn check_characters(line: Line) {
+  if line.text.chars.first_where(char => char.is_unsafe_to_print()) is some(char) {
+    fail line.fault("this line has a control character, U+{Int(char).hex(4).upper_ascii()}")
+  }
+}
+
+fn add_field(edit fields: Fields, line: Line, has_plan_begun: Bool) {
+  from line
+
+  label = line.label() else fail line.fault(
+    "expected \"story:\", \"hint:\", \"solution:\" or a row that begins with #"
+  )
+  if fields.has(label) {
+    fail line.fault("this is the room's second \"{label.name}:\" line")
+  }
+
+  if has_plan_begun {
+    fail line.fault("\"{label.name}:\" has to come before the plan")
+  }
+
+  value = line.value(label)
+  if label is :room and value.is_empty() { fail line.fault("the room has no name") }
+  fields[label] = Field { value, line }
 }
 
 fn add_row(edit plan: Plan, line: Line, is_last: Bool) {
@@ -169,6 +184,17 @@ fn add_row(edit plan: Plan, line: Line, is_last: Bool) {
   }
 }
 
+// Whatever the plan as a whole lacks is a fault of the room's heading.
+fn finish_plan(take plan: Plan, heading: Line) -> Room {
+  if plan.tiles.is_empty() { fail heading.fault("the room has no plan") }
+  room = plan.into_room() catch flaw { fail heading.fault(explain(flaw)) }
+  if not room.tiles.any(row => row.has(:stairs)) {
+    fail heading.fault("the plan has no stairs, >>")
+  }
+
+  room
+}
+
 fn explain(flaw: BadPlan) -> Text {
   match flaw {
     :unknown_square(square) => "unknown square \"{square}\""
@@ -180,13 +206,11 @@ fn explain(flaw: BadPlan) -> Text {
 }
 
 // Puts a room through both trials, and returns the steps that finish it.
-fn tried_solution(room: Room, lines: [Line]) -> List<Direction> {
+fn tried_solution(room: Room, solution: Field?, heading: Line) -> List<Direction> {
   claim if succeeds { passes_trials(room, result) }
 
-  heading = lines[0]
-  line = lines.first_where(each => each.label() == :solution)
-    else fail heading.fault("the room has no solution")
-  steps = steps_in(line)
+  Field { value, line } = solution else fail heading.fault("the room has no solution")
+  steps = steps_in(value, line)
   match shortfall_of(room, steps) {
     some(:refused(number, outcome)) => {
       fail line.fault("step {number} of the solution is refused: {obstacle(outcome)}")
@@ -202,9 +226,9 @@ fn tried_solution(room: Room, lines: [Line]) -> List<Direction> {
   steps
 }
 
-fn steps_in(line: Line) -> List<Direction> {
+fn steps_in(keys: Str, line: Line) -> List<Direction> {
   var steps = List<Direction>()
-  for key in line.value(:solution).chars {
+  for key in keys.chars {
     at = Direction.all.find_where(direction => direction.key == key)
       else fail line.fault("the solution has \"{key}\", but its keys are h, j, k and l")
     steps.push(Direction.all[at])
