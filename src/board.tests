@@ -1,4 +1,4 @@
-import ./helpers { chambers, drawn, play, solutions, squares_of }
+import ./helpers { chambers, drawn, game_in, play, room_from, solutions, squares_of }
 import ./room { Blot, Room }
 
 const cell = """
@@ -9,7 +9,7 @@ const cell = """
   """
 
 test "a blot hatches in a gap, and curls up outside it" {
-  var game = Game(Room.from_plan(cell))
+  var game = game_in(cell)
   expect drawn(game, (14, 4)).text().lines()
     == ["▒▒▒▒@ ▒▒▒▒▒▒▒▒", "▒▒· ●~● ~~▄█▒▒", "OPEN__DOORS ∩b", "▒▒▒▒· ♞r♜b#r/b"]
   _ = play(edit game, "j")
@@ -23,7 +23,7 @@ fn is_door_solid(game: Game) -> Bool {
 }
 
 test "a door is drawn solid only while it bars the way" {
-  var game = Game(Room.from_plan(cell))
+  var game = game_in(cell)
   expect not is_door_solid(game)
   _ = play(edit game, "j")
   expect is_door_solid(game)
@@ -31,7 +31,7 @@ test "a door is drawn solid only while it bars the way" {
 
 test "a blot or the apprentice is drawn on whatever it stands on" {
   ground = each("  ", "dr", "db", "gr", "gb", "br", "bb", "mr", "mb", "hr", "hb", "er", "eb")
-  room = Room.from_plan("@ {ground}##")
+  room = room_from("@ {ground}##")
   at = Spot { column: 1, row: 0 }
   expect squares_of(Game(Room { ..room, blots: [Blot { at, mark: :comma }] }))[0][1] == "●~"
   expect squares_of(Game(Room { ..room, blots: [Blot { at, mark: :period }] }))[0][1] == "● "
@@ -46,7 +46,7 @@ test "a thing is drawn as open just when it can be stepped into" {
     ("m", "DISMISS ", "GUARDS", "♜", "◦"),
     ("h", "DISMISS ", "HOUNDS", "♞", "◦"),
   )
-  var game = Game(Room.from_plan("{letter}b@ {letter}r\n{verb}__RED __{nouns}"))
+  var game = game_in("{letter}b@ {letter}r\n{verb}__RED __{nouns}")
   expect squares_of(game)[0][..3] == ["{barred}b", "@ ", "{open}r"]
   expect play(edit game, "h") is :barred(_) and play(edit game, "l") == :stepped
 }
@@ -81,7 +81,7 @@ test "all the way through each room, every blot is drawn once and the words stay
 
 // Returns the words of a one-row room that are written in a wanted style.
 fn words_in(plan: Str, is_wanted: fn(Style) -> Bool) -> List<Text> {
-  runs = drawn(Game(Room.from_plan(plan)), (plan.size, 1)).runs()[0]
+  runs = drawn(game_in(plan), (plan.size, 1)).runs()[0]
   runs.filter(run => is_wanted(run.style)).map(run => run.text.trim())
 }
 
@@ -101,7 +101,7 @@ test "the words on the floor show how they're read" {
 }
 
 test "the apprentice is in sight in any window" {
-  game = Game(Room.from_plan(each(cell, "@ ######\n########", "########\n########\n######@ ")))
+  game = game_in(each(cell, "@ ######\n########", "########\n########\n######@ "))
   expect drawn(game, (each(1..16), each(1..6))).text().contains("@")
 }
 
@@ -133,6 +133,6 @@ test "when the room scrolls, its words and blots keep their places in it" {
 }
 
 test "the legend names only what's in the room" {
-  expect legend(Game(Room.from_plan("@ o.erdb>>"))).map(run => run.text).join("")
+  expect legend(game_in("@ o.erdb>>")).map(run => run.text).join("")
     == "● period  Π door  Ω bell  ▄█ exit"
 }

@@ -1,4 +1,4 @@
-import ./helpers { pantry, pantry_with_story, porch, steps_for }
+import ./helpers { pantry, pantry_with_story, porch, room_from, steps_for }
 import ./words { vocabulary }
 
 // Returns each fault of a file with its line, or none if it's accepted.
@@ -20,7 +20,7 @@ fn pantry_with(number: Int, text: Str) -> Text {
 }
 
 test "a room has its name, its hint, its solution and its plan" {
-  room = Room.from_plan(pantry.lines()[3..].join("\n"))
+  room = room_from(pantry.lines()[3..].join("\n"))
   expect read_chambers(pantry, false) == [
     Chamber {
       name: "The Pantry",

@@ -1,8 +1,6 @@
-import ./helpers { is_open, nearest_stairs, play }
+import ./helpers { game_in, is_open, nearest_stairs, play, room_from }
 import ./servants { Thing }
 import ./words { written }
-
-fn game_in(plan: Str) -> Game { Game(Room.from_plan(plan)) }
 
 fn outcome_of(plan: Str, keys: Str) -> Outcome? {
   var game = game_in(plan)
@@ -65,7 +63,7 @@ test "whatever has been cleared lets both the apprentice and a blot through" {
 }
 
 test "the apprentice can follow a blot into a door that only the blot is holding open" {
-  start = Room.from_plan("@ db    ")
+  start = room_from("@ db    ")
   var game = Game(Room { ..start, blots: [Blot { at: Spot { column: 1, row: 0 }, mark: :comma }] })
   expect play(edit game, "l") is :rolled(_) and game.room.tile_at(game.now.apprentice) == blue_door
   expect play(edit game, "lh") == :barred(blue_door)
@@ -108,14 +106,13 @@ test "undo retraces every move, and a restart too" (directions: List<Direction>)
 
 test "a way on foot may need a bell or a post to be stood on, and is a shortest one" {
   ringing = "OPEN__DOORS __IF__BELLS __RING\n"
-  expect way_on_foot(Room.from_plan(ringing + "@   db>>")) is none
-  expect way_on_foot(Room.from_plan(ringing + "@   db>>\n  erdb  ")).map(way => keys_of(way))
-    == "jlllk"
+  expect way_on_foot(room_from(ringing + "@   db>>")) is none
+  expect way_on_foot(room_from(ringing + "@   db>>\n  erdb  ")).map(way => keys_of(way)) == "jlllk"
 
   // The red guard is sent away too late to stop him watching, so his post has to be taken.
   watching = "OPEN__DOORS __UNLESS__GUARDS__WATCH _.DISMISS __GUARDS\n"
-  expect way_on_foot(Room.from_plan(watching + "@ mrdb>>")) == [:east, :east, :east]
-  expect way_on_foot(Room.from_plan(watching + "@ mr  db>>")) is none
+  expect way_on_foot(room_from(watching + "@ mrdb>>")) == [:east, :east, :east]
+  expect way_on_foot(room_from(watching + "@ mr  db>>")) is none
 }
 
 fn walks_after(plan: Str, keys: Str) -> List<Text> {
@@ -135,7 +132,7 @@ const yard_squares: List<Text> = ["  ", "  ", "##", "o,", "er", "eb", "dr", "gb"
 
 test "among any things, a way on foot is found just when there is one" (choices: [u8; 10]) {
   yard = choices.map(choice => yard_squares[choice % yard_squares.size])
-  room = Room.from_plan("""
+  room = room_from("""
     OPEN__DOORS __IF__RED __BELLS __RING##OPEN__GATES __UNLESS__RED __GUARDS__WATCH ##
     LOWER __BRIDGES __UNLESS__BLUE__BELLS __RING##DISMISS __RED __GUARDS##
     ########

@@ -3,7 +3,7 @@ import ./board
 import ./castle { Castle }
 import ./castle_file { Chamber }
 import ./game { Direction, Game, Outcome, keys_of }
-import ./room { Blot, Room, Spot }
+import ./room { Blot, Plan, Room, Spot }
 import ./sentences { Marked, Sentence, sentences_of }
 import ./words { Token, word_named }
 
@@ -30,6 +30,15 @@ pub fn read_line(line: Str) -> List<Sentence> {
     },
   }))
 }
+
+// Unlike a plan in a castle's file, this may have any shape, and needs no walls or stairs.
+pub fn room_from(drawing: Str) -> Room {
+  var plan = Plan()
+  for text in drawing.lines() { plan.add_row(text) }
+  plan.into_room()
+}
+
+pub fn game_in(drawing: Str) -> Game { Game(room_from(drawing)) }
 
 // Takes the steps that these keys stand for, and returns what came of the last.
 pub fn play(edit game: Game, keys: Str) -> Outcome? {

@@ -1,10 +1,10 @@
 import ./game { Direction }
-import ./helpers { chambers, direction_for, solutions, squares_of }
+import ./helpers { chambers, direction_for, game_in, room_from, solutions, squares_of }
 import ./room { Room }
 
 // Returns what's said of each step.
 fn story_of(plan: Str, steps: [Direction]) -> List<Text> {
-  var game = Game(Room.from_plan(plan)), story = List<Text>()
+  var game = game_in(plan), story = List<Text>()
   for direction in steps {
     before = active_things(game)
     outcome = game.step(direction)
@@ -123,5 +123,5 @@ test "among any things, what's said to change is just what's seen to change" (
     {yard[3]}@ er
     {yard[4..].join("")}
     """
-  check_story(Room.from_plan(plan), steps.first_items(40))
+  check_story(room_from(plan), steps.first_items(40))
 }

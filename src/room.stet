@@ -1,14 +1,5 @@
 // The parts of a room that never change, and how they're read from a floor plan.
-//
-// A plan has two characters for each square, as the screen does:
-//
-//     ##  wall        ~~  moat        >>  stairs       @   the apprentice      two spaces: floor
-//     o,  a blot that hatches into a comma             o.  one that hatches into a period
-//     __  a gap       _,  a gap with a comma in it     _.  one with a period
-//     dr  a red door, and likewise g for a gate, b for a bridge, m for a man on guard, h for a
-//         hound and e for a bell. The second letter is r for red or b for blue.
-//
-// Words are in capitals, padded with a space to fill their last square, with one gap between them.
+// README.md has the table of a plan's squares.
 import ./sentences { Mark }
 import ./servants { Thing }
 import ./words { Color, Noun, Token, word_named }
@@ -41,12 +32,6 @@ pub type BadPlan =
 pub fn Room.tile_at(self, spot: Spot) -> Tile {
   row = @tiles.get(spot.row) else return :wall
   row.get(spot.column) else :wall
-}
-
-pub fn Room.from_plan(drawing: Str) -> Room {
-  var plan = Plan()
-  for text in drawing.lines() { plan.add_row(text) }
-  plan.into_room()
 }
 
 // A plan that's being read a row at a time, so that a fault can be put down to its row.

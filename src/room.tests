@@ -1,3 +1,4 @@
+import ./helpers { room_from }
 import ./words { vocabulary }
 
 fn spot(column: Int, row: Int) -> Spot { Spot { column, row } }
@@ -9,7 +10,7 @@ const plan = """
   """
 
 test "a plan gives each square its tile" {
-  room = Room.from_plan(plan)
+  room = room_from(plan)
   expect room.tiles[0][..7] == [
     :wall,
     :floor,
@@ -24,14 +25,14 @@ test "a plan gives each square its tile" {
 }
 
 test "a plan says where the apprentice and the blots start" {
-  room = Room.from_plan(plan)
+  room = room_from(plan)
   expect room.entrance == spot(1, 0)
   expect room.blots
     == [Blot { at: spot(2, 0), mark: :comma }, Blot { at: spot(2, 1), mark: :period }]
 }
 
 test "lines are found from the top and from the left, with their gaps" {
-  lines = Room.from_plan(plan).lines
+  lines = room_from(plan).lines
   expect lines.map(line => line.map(printed => printed.word.spelling()).join(" "))
     == ["SHUT RED DOORS", "NEVER", "OPEN GATES"]
   expect lines[0].map(printed => printed.gap_after) == [spot(2, 1), spot(5, 1), none]
@@ -39,21 +40,21 @@ test "lines are found from the top and from the left, with their gaps" {
 }
 
 test "a mistake in a plan is refused" {
-  expect Room.from_plan("@ xx") fails :unknown_square("xx")
-  expect Room.from_plan("@ #") fails :unknown_square("#")
-  expect Room.from_plan("@ OPEN__DRAGONS ") fails :unknown_word("DRAGONS")
-  expect Room.from_plan(each("@ __OPEN", "@ OPEN__", "@ OPEN____DOORS ")) fails :stray_gap(_)
-  expect Room.from_plan("####") fails :no_entrance
-  expect Room.from_plan(each("@ @ ", "@ \n@ ")) fails :second_entrance
+  expect room_from("@ xx") fails :unknown_square("xx")
+  expect room_from("@ #") fails :unknown_square("#")
+  expect room_from("@ OPEN__DRAGONS ") fails :unknown_word("DRAGONS")
+  expect room_from(each("@ __OPEN", "@ OPEN__", "@ OPEN____DOORS ")) fails :stray_gap(_)
+  expect room_from("####") fails :no_entrance
+  expect room_from(each("@ @ ", "@ \n@ ")) fails :second_entrance
 }
 
 test "a word has no space inside it, and doesn't run into the next" {
-  expect Room.from_plan("@ O PEN ") fails :unknown_word("O PEN")
-  expect Room.from_plan("@ RED DOORS ") fails :unknown_word("RED DOORS")
+  expect room_from("@ O PEN ") fails :unknown_word("O PEN")
+  expect room_from("@ RED DOORS ") fails :unknown_word("RED DOORS")
 }
 
 test "a square is two characters, however many bytes they take" {
-  expect Room.from_plan("@ ●~##") fails :unknown_square("●~")
+  expect room_from("@ ●~##") fails :unknown_square("●~")
 }
 
 // A word of the vocabulary, and what comes after it in a row.
@@ -92,7 +93,7 @@ test "any rows of words are read back in order, each with its own gap and mark" 
     drawing.add("\n{text}")
   }
 
-  room = Room.from_plan(drawing)
+  room = room_from(drawing)
   expect room.lines.flat_map(line => line) == printed and room.blots == blots
   for line in room.lines {
     expect line.find_where(each => each.gap_after is none) == line.size - 1
