@@ -13,7 +13,7 @@ fn faults_in(contents: [u8], is_draft: Bool = false) -> List<Text> {
 }
 
 // Returns the Pantry with other text in place of one of its lines.
-fn pantry_with(number: Int, text: Str) -> Text {
+fn pantry_with_line(number: Int, text: Str) -> Text {
   var lines = pantry.lines().map(line => "{line}")
   lines[number - 1] = text
   lines.join("\n") + "\n"
@@ -33,7 +33,7 @@ test "a room has its name, its hint, its solution and its plan" {
 }
 
 test "rooms come in order, and their labels in any order" {
-  told = pantry_with(2, "").replace("lk\n", "lk\nhint: room: ça\nstory:  #1: a tale\n")
+  told = pantry_with_line(2, "").replace("lk\n", "lk\nhint: room: ça\nstory:  #1: a tale\n")
   chambers = read_chambers(told + pantry.replace("Pantry", "Larder"), false)
   expect chambers.map(chamber => chamber.name) == ["The Pantry", "The Larder"]
   expect chambers[0].story == "#1: a tale" and chambers[0].hint == "room: ça"
@@ -89,7 +89,7 @@ const mistakes: List<(Int, Text, Text)> = [
 
 test "a fault is told in plain words, with its line" {
   (number, text, fault) = mistakes[each(0..mistakes.size)]
-  expect faults_in(pantry_with(number, text), is_draft: each(false, true)) == [fault]
+  expect faults_in(pantry_with_line(number, text), is_draft: each(false, true)) == [fault]
 }
 
 type Mistake = Int where 0 <= it < mistakes.size
@@ -98,7 +98,12 @@ test "a byte-order mark at the start of any lines changes no room, fault or line
   is_marked: [Bool; 24],
   mistake: Mistake?,
 ) {
-  second = if mistake is some(at) { pantry_with(mistakes[at].0, mistakes[at].1) } else { pantry }
+  second = if mistake is some(at) {
+    pantry_with_line(mistakes[at].0, mistakes[at].1)
+  } else {
+    pantry
+  }
+
   plain = pantry + "\n  \r\n" + second
   var lines = plain.split('\n').map(line => "{line}")
   for at, edit line in lines {
@@ -115,7 +120,7 @@ test "a byte-order mark at the start of any lines changes no room, fault or line
 test "only one byte-order mark is ignored, and only at the start of a line" {
   start = each("\u{feff}\u{feff}", " \u{feff}")
   expect faults_in(start + "\n" + pantry) == [`1: a castle begins with "room: NAME"`]
-  expect faults_in(pantry_with(2, start + "hint: a")) == ["2: {unexpected}"]
+  expect faults_in(pantry_with_line(2, start + "hint: a")) == ["2: {unexpected}"]
 }
 
 test "each faulty room gets its first fault, and no other" {
@@ -169,13 +174,13 @@ const bad_solutions: List<(Text, Text)> = [
 
 test "a solution has to reach the stairs on its last key with no step refused, unless in a draft" {
   (line, fault) = bad_solutions[each(0..bad_solutions.size)]
-  expect faults_in(pantry_with(3, line)) == [fault]
-  expect read_chambers(pantry_with(3, line), is_draft: true)[0].solution.is_empty()
+  expect faults_in(pantry_with_line(3, line)) == [fault]
+  expect read_chambers(pantry_with_line(3, line), is_draft: true)[0].solution.is_empty()
 }
 
 test "a solution has at most 2,000 keys" {
-  expect faults_in(pantry_with(3, "solution: {"hl".repeat(996)}ljlllllk")).is_empty()
-  expect faults_in(pantry_with(3, "solution: {"hl".repeat(996)}ljlllllkj"))
+  expect faults_in(pantry_with_line(3, "solution: {"hl".repeat(996)}ljlllllk")).is_empty()
+  expect faults_in(pantry_with_line(3, "solution: {"hl".repeat(996)}ljlllllkj"))
     == ["3: a solution has 1 to 2,000 keys"]
 }
 

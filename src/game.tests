@@ -1,4 +1,4 @@
-import ./helpers { game_in, is_open, nearest_stairs, play, room_from }
+import ./helpers { game_in, is_open, nearest_stairs, pick_squares, play, room_from }
 import ./servants { Thing }
 import ./words { written }
 
@@ -128,10 +128,10 @@ test "walks start from where everything stands now, and lead to each of the near
   expect walks_after(">>  @   >>", "l") == ["l"]
 }
 
-const yard_squares: List<Text> = ["  ", "  ", "##", "o,", "er", "eb", "dr", "gb", "br", "mr", "mb"]
+const maze_squares: List<Text> = ["  ", "  ", "##", "o,", "er", "eb", "dr", "gb", "br", "mr", "mb"]
 
 test "among any things, a way on foot is found just when there is one" (choices: [u8; 10]) {
-  yard = choices.map(choice => yard_squares[choice % yard_squares.size])
+  yard = pick_squares(choices, maze_squares)
   room = room_from("""
     OPEN__DOORS __IF__RED __BELLS __RING##OPEN__GATES __UNLESS__RED __GUARDS__WATCH ##
     LOWER __BRIDGES __UNLESS__BLUE__BELLS __RING##DISMISS __RED __GUARDS##
@@ -179,8 +179,7 @@ test "after any steps among any things, a walk does as the slow model says, in o
   choices: [u8; 15],
   directions: [Direction; 4],
 ) {
-  squares = yard_squares + ["  ", "  ", ">>", ">>"]
-  yard = choices.map(choice => squares[choice % squares.size])
+  yard = pick_squares(choices, maze_squares + ["  ", "  ", ">>", ">>"])
   var game = game_in("""
     OPEN__DOORS __IF__RED __BELLS __RING##OPEN__GATES __UNLESS__RED __GUARDS__WATCH ##
     LOWER __BRIDGES __UNLESS__BLUE__BELLS __RING##DISMISS __RED __GUARDS##
@@ -210,10 +209,7 @@ test "after any steps among any things, a walk does as the slow model says, in o
 
 fn keys_since_start(plan: Str, keys: Str) -> Text {
   var game = game_in(plan)
-  for key in keys.chars {
-    if key == 'g' { _ = game.walk_to_stairs() } else { _ = play(edit game, "{key}") }
-  }
-
+  _ = play(edit game, keys)
   keys_of(game.steps_since_start())
 }
 

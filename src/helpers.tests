@@ -40,16 +40,23 @@ pub fn room_from(drawing: Str) -> Room {
 
 pub fn game_in(drawing: Str) -> Game { Game(room_from(drawing)) }
 
-// Takes the steps that these keys stand for, and returns what came of the last.
+// Makes the moves that these keys stand for, and returns what came of the last h, j, k or l.
 pub fn play(edit game: Game, keys: Str) -> Outcome? {
   var outcome: Outcome? = none
-  for key in keys.chars { outcome = game.step(direction_for(key)) }
+  for key in keys.chars {
+    match key {
+      'g' => _ = game.walk_to_stairs()
+      'r' => game.restart()
+      else => outcome = game.step(direction_for(key))
+    }
+  }
+
   outcome
 }
 
 pub fn steps_for(keys: Str) -> List<Direction> { keys.char_list().map(key => direction_for(key)) }
 
-pub fn direction_for(key: Char) -> Direction {
+fn direction_for(key: Char) -> Direction {
   match key {
     'h' => :west
     'j' => :south
@@ -102,6 +109,11 @@ pub fn nearest_stairs(game: Game) -> (Spot, Int)? {
     .filter(((spot, _)) => game.room.tile_at(spot) is :stairs)
     .sorted_by(((spot, distance)) => (distance, spot.row, spot.column))
     .first()
+}
+
+// Turns generated numbers into squares of a plan, each of one of these kinds.
+pub fn pick_squares(choices: [u8], kinds: [Text]) -> List<Text> {
+  choices.map(choice => kinds[choice % kinds.size])
 }
 
 pub fn drawn(game: Game, size: (Int, Int)) -> Frame {

@@ -1,5 +1,5 @@
 import ./game { Direction }
-import ./helpers { chambers, direction_for, game_in, room_from, solutions, squares_of }
+import ./helpers { chambers, game_in, pick_squares, room_from, squares_of }
 import ./room { Room }
 
 // Returns what's said of each step.
@@ -103,10 +103,11 @@ fn check_story(room: Room, steps: [Direction]) {
 
 test "all the way through each room, what's said to change is just what's seen to change" {
   number = each(0..chambers.size)
-  check_story(chambers[number].room, solutions[number].char_list().map(key => direction_for(key)))
+  check_story(chambers[number].room, chambers[number].solution)
 }
 
-const yard_squares: List<Text> = [
+// Every thing that a notice can tell of is among these.
+const narrated_squares: List<Text> = [
   "  ", "o,", "er", "eb", "dr", "db", "gr", "gb", "br", "bb", "mr", "mb", "hr", "hb",
 ]
 
@@ -114,7 +115,7 @@ test "among any things, what's said to change is just what's seen to change" (
   choices: [u8; 7],
   steps: List<Direction>,
 ) {
-  yard = choices.map(choice => yard_squares[choice % yard_squares.size])
+  yard = pick_squares(choices, narrated_squares)
   plan = """
     OPEN__DOORS __AND __GATES __IF__RED __BELLS __RING
     LOWER __BRIDGES __UNLESS__BLUE__BELLS __RING

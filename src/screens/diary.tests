@@ -82,7 +82,7 @@ fn Diary.note_stairs(edit self) {
   for key in @moves[@here].chars {
     // Any shortest way will do for a walk, so only its length is noted.
     steps = if key == 'g' { "g".repeat(nearest_stairs(game)?.1 else 0) } else { "{key}" }
-    make_move(edit game, key)
+    _ = play(edit game, "{key}")
     keys = if game.now == start { "" } else { keys + steps }
   }
 
@@ -154,17 +154,9 @@ fn Diary.marks(self) -> List<Text> {
   marks
 }
 
+// This takes the game's own walks, which `follow` checks as they're written.
 fn replayed(room: RoomNumber, keys: Str) -> Game {
   var game = Game(chambers[room].room)
-  for key in keys.chars { make_move(edit game, key) }
+  _ = play(edit game, keys)
   game
-}
-
-// The model's own walks are checked as they're written.
-fn make_move(edit game: Game, key: Char) {
-  match key {
-    'r' => game.restart()
-    'g' => _ = game.walk_to_stairs()
-    else => _ = play(edit game, "{key}")
-  }
 }

@@ -1,7 +1,7 @@
 // Playing a draft, and the keys that it keeps. main.tests has how they're printed.
 import extra/term_ui as ui
 import /src/game { Game }
-import /src/helpers { pantry, play }
+import /src/helpers { pantry, pick_squares, play }
 import /src/words { vocabulary }
 import ./session {
   app_for, go_to, keys_found, press, screen_of, shows_reading, squeezed, wall_rows,
@@ -43,7 +43,10 @@ test "a ticked room's keys have the steps of a walk, even once an undo brings it
 }
 
 const gaps: List<Text> = ["__", "__", "_,", "_.", "  "]
-const squares: List<Text> = ["  ", "  ", "o,", "o.", "~~", ">>", "dr", "gb", "br", "mr", "hb", "er"]
+
+const draft_squares: List<Text> = [
+  "  ", "  ", "o,", "o.", "~~", ">>", "dr", "gb", "br", "mr", "hb", "er",
+]
 
 test "any words and things can be played as a draft, and its keys lead to the stairs" (
   words: [(u8, u8); 7],
@@ -58,7 +61,7 @@ test "any words and things can be played as a draft, and its keys lead to the st
     order.add(spelling.pad_end(spelling.size.round_up(2)))
   }
 
-  yard = things.map(thing => squares[thing % squares.size])
+  yard = pick_squares(things, draft_squares)
   rows = ["", "@ {yard[..4].join("")}", "  >>{yard[4..].join("")}", order, ""]
   file = "room: A\n" + rows.map(row => "##{row}".pad_end(80, '#')).join("\n")
   var app = app_for(file, :draft), session = ui.Session.new((80, 24))

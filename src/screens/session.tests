@@ -92,12 +92,12 @@ pub fn shows_reading(screen: Str, game: Game) -> Bool {
 // Returns the label and the text that each row of the reading ought to have.
 pub fn reading_of(game: Game) -> List<(Text, Text)> {
   game.servants().verdicts.map(verdict => match verdict {
-    :obeyed(passage) => ("obeyed", bracketed(passage))
-    :withheld(passage) => ("withheld", bracketed(passage))
+    :obeyed(passage) => ("obeyed", passage_text(passage))
+    :withheld(passage) => ("withheld", passage_text(passage))
     :ignored(tokens, flaw) => ("nonsense", "{written(tokens)}  {flaw.reason}")
   })
 }
 
-fn bracketed(passage: Passage) -> Text {
+fn passage_text(passage: Passage) -> Text {
   bracket_passage(passage).map(phrase => phrase.text).join("")
 }

@@ -14,19 +14,21 @@ const more = "More on the rules page."
 
 const bottom_wall = "#".repeat(28) + "\n"
 
-// The Pantry, with more rows above its bottom wall.
-fn pantry_with(rows: Str) -> Text { pantry.trim_suffix(bottom_wall) + rows + bottom_wall }
+// Returns the Pantry with more orders above its bottom wall, each in a row of its own.
+fn pantry_with_orders(count: Size) -> Text {
+  pantry.trim_suffix(bottom_wall) + "##SHUT__GATES ##############\n".repeat(count) + bottom_wall
+}
 
-const tall_pantry = pantry_with("##SHUT__GATES ##############\n".repeat(19))
+const tall_pantry = pantry_with_orders(19)
 
-const hall_wall = "#".repeat(72) + "\n"
+const long_hall_wall = "#".repeat(72) + "\n"
 
-const hall = "room: The Long Hall\n{hall_wall}##@{" ".repeat(65)}>>##\n"
+const long_hall = "room: The Long Hall\n{long_hall_wall}##@{" ".repeat(65)}>>##\n"
   + "##{"SHUT__GATES __".repeat(4)}SHUT__GATES ##\n".repeat(10)
-  + hall_wall
+  + long_hall_wall
 
 // Each of its sentences takes two rows at 80 columns.
-const hall_reading: List<Text> = List.filled_by(20, at => if at % 2 == 0 {
+const long_hall_reading: List<Text> = List.filled_by(20, at => if at % 2 == 0 {
   "nonsense  {"SHUT GATES ".repeat(5)} orders run"
 } else {
   "          together"
@@ -55,7 +57,7 @@ fn Sample.app(self) -> App {
       app
     }
     :tall => app_for(tall_pantry.replace("Cut off the NEVER.", tale(300)))
-    :tall_and_wrapped => app_for(hall, :draft)
+    :tall_and_wrapped => app_for(long_hall, :draft)
   }
 }
 
@@ -147,10 +149,10 @@ test "a tall reading leaves the room seven rows, and says where the rest is" {
 }
 
 test "at 23 rows, a tall reading that wraps leaves the room seven rows, and the keys theirs" {
-  var app = app_for(hall, :draft)
+  var app = app_for(long_hall, :draft)
   lines = lines_of(screen_of(edit app, "", (80, 23)))
   expect wall_rows(lines[1..8].join("\n")) == 7 and lines[2].contains("@") and lines[8] == ""
-  expect lines[9..22] == hall_reading[..12] + ["{more}"] and lines[22].ends_with("q quit")
+  expect lines[9..22] == long_hall_reading[..12] + ["{more}"] and lines[22].ends_with("q quit")
 }
 
 test "at any width, a tall reading is its own top rows, below the room and the whole notice" {
@@ -194,7 +196,7 @@ test "no notice takes the room's seven rows, however long it is or narrow the wi
 // Below 20 rows it keeps one, and then the keys go.
 
 test "below 20 rows, a reading that fits beside one row of the room is whole" {
-  var app = app_for(pantry_with("##SHUT__GATES ##############\n".repeat(14)))
+  var app = app_for(pantry_with_orders(14))
   screen = screen_of(edit app, "", (80, 19))
   expect wall_rows(screen) == 1 and shows_reading(screen, app.game()) and not screen.contains(more)
 }
@@ -211,9 +213,11 @@ test "below 20 rows the room gives way, then the keys, and then the end of the r
 }
 
 test "at 19 rows, a tall reading has all but the title, the notice and a row of the room" {
-  var app = app_for(hall, :draft)
+  var app = app_for(long_hall, :draft)
   lines = lines_of(screen_of(edit app, "", (80, 19)))
-  expect lines[1].contains("@") and lines[2] == "" and lines[3..] == hall_reading[..15] + ["{more}"]
+  expect lines[1].contains("@")
+    and lines[2] == ""
+    and lines[3..] == long_hall_reading[..15] + ["{more}"]
 }
 
 test "at every size below 20 rows, things give way in order, and nothing else is cut" {
