@@ -1,12 +1,13 @@
 // Types into the built program, PROGRAM, on a terminal of its own, and checks what it draws.
 //
 // It plays the first room, and walks through a room of the largest size. The rest of the castle is
-// played in src/view.tests.
+// played in src/screens/map.tests.
 import exec
 import io
 import net
 import tasks
 import extra/tui
+import ./crowded { crowded_plan, watching }
 
 // Plays the program's output on `screen`, which is a terminal emulator, until that shows `text`.
 fn wait_for(terminal: net.Conn, edit screen: tui.Pane, text: Str) {
@@ -43,18 +44,6 @@ fn play(command: exec.Command, script: [(Str, Str)]) {
   if not exec.wait_for_end(child) is :exited(0) { panic("it didn't end cleanly") }
 }
 
-// Its floor is all guards' posts, so the servants read its many orders again at every square.
-fn largest_room() -> Text {
-  var rows: List<Text> = ["DISMISS __GUARDS"]
-  rows.grow_by(12, "OPEN__DOORS __UNLESS__GUARDS__WATCH ##".repeat(2))
-  rows.push("@ " + "mr".repeat(37))
-  rows.grow_to(27, "mr".repeat(38))
-  rows.push("mr".repeat(37) + ">>")
-  wall = "#".repeat(80)
-  plan = rows.map(row => "##{row.pad_end(78, '#')}").join("\n")
-  "room: Crowded\n{wall}\n{plan}\n{wall}\n"
-}
-
 fn main() {
   program = Env.get("PROGRAM") else panic("PROGRAM isn't set")
   play("{program}", [
@@ -63,7 +52,10 @@ fn main() {
     ("kllllllllljljjjllk\r", "The Drawbridge"),
   ])
 
-  io.save("castle.txt", largest_room())
+  // This floor is all guards' posts, so the servants read its many orders again at every square.
+  posts = "mr".repeat(37)
+  plan = crowded_plan(watching, 12, top: ["@ {posts}"], filler: "mr{posts}", bottom: ["{posts}>>"])
+  io.save("castle.txt", "room: Crowded\n{plan}")
   play("{program} --draft castle.txt", [
     ("", "More on the rules page."),
     ("g", "You reach the stairs!"),
